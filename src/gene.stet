@@ -1,0 +1,98 @@
+// The coat gene: its versions, which of them mask which, and the coat that two copies give.
+
+// A version's position in its gene's list.
+pub type Version = Size
+
+// How a version is written and drawn. The color is in the form #rrggbb.
+pub data Label { name: Text, letter: Char, color: Text }
+
+// A hare's two copies of the gene. It doesn't record which parent each came from.
+pub data Pair { first: Version, second: Version } where first <= second
+
+pub type Coat = plain(Version) | patched(Pair)
+
+// A version is listed before all those that it masks. `masking` has each pair whose first version
+// masks its second, so two versions can't mask each other.
+pub data Gene { labels: List<Label>, masking: Set<Pair> } where labels.size >= 2
+
+pub fn Pair.new(one: Version, other: Version) -> Pair {
+  Pair { first: min(one, other), second: max(one, other) }
+}
+
+pub fn Pair.has(self, version: Version) -> Bool { @first == version or @second == version }
+
+pub fn Pair.can_come_from(self, mother: Pair, father: Pair) -> Bool {
+  claim result == has_one_from_each(self, mother, father)
+
+  (mother.has(@first) and father.has(@second)) or (mother.has(@second) and father.has(@first))
+}
+
+pub fn Gene.versions(self) -> List<Version> {
+  claim every version: Version { result.has(version) == (version < @labels.size) }
+
+  List.filled_by(@labels.size, version => version)
+}
+
+// Returns every pair that a hare could have.
+pub fn Gene.pairs(self) -> List<Pair> {
+  claim every pair: Pair { result.has(pair) == (pair.second < @labels.size) }
+
+  var pairs = List<Pair>()
+  for first in 0..@labels.size {
+    invariant every pair: Pair {
+      pairs.has(pair) == (pair.first < first and pair.second < @labels.size)
+    }
+
+    for second in first..@labels.size {
+      invariant every pair: Pair {
+        pairs.has(pair)
+          == ((pair.first < first and pair.second < @labels.size)
+            or (pair.first == first and pair.second < second))
+      }
+
+      pairs.push(Pair { first, second })
+    }
+  }
+
+  pairs
+}
+
+pub fn Gene.coat_of(self, pair: Pair) -> Coat {
+  claim every coat: Coat { (result == coat) == gives_coat(self, pair, coat) }
+
+  if pair.first == pair.second or @masking.has(pair) { :plain(pair.first) } else { :patched(pair) }
+}
+
+// As in "Bb".
+pub fn Gene.pair_text(self, pair: Pair) -> Text {
+  "{@labels[pair.first].letter}{@labels[pair.second].letter}"
+}
+
+// As in "black", or "black and white" for patches.
+pub fn Gene.coat_text(self, coat: Coat) -> Text {
+  match coat {
+    :plain(version) => @labels[version].name
+    :patched(pair) => "{@labels[pair.first].name} and {@labels[pair.second].name}"
+  }
+}
+
+// The rule of inheritance: the young hare's pair is made of one of its mother's two copies and one
+// of its father's.
+pub spec fn has_one_from_each(young: Pair, mother: Pair, father: Pair) -> Bool {
+  is_made_of(young, mother.first, father.first)
+    or is_made_of(young, mother.first, father.second)
+    or is_made_of(young, mother.second, father.first)
+    or is_made_of(young, mother.second, father.second)
+}
+
+pub spec fn is_made_of(pair: Pair, one: Version, other: Version) -> Bool {
+  (pair.first == one and pair.second == other) or (pair.first == other and pair.second == one)
+}
+
+// The rule of masking: a coat shows just those of the hare's versions that aren't masked.
+pub spec fn gives_coat(gene: Gene, pair: Pair, coat: Coat) -> Bool {
+  match coat {
+    :plain(shown) => pair.first == shown and (pair.second == shown or gene.masking.has(pair))
+    :patched(shown) => shown == pair and pair.first != pair.second and not gene.masking.has(pair)
+  }
+}
