@@ -1,0 +1,155 @@
+// Reads the teacher's masking rules, such as "black > brown > cream, white > cream", into a Gene.
+import unicode
+import ./colors
+import ./gene { Gene, Label, Pair }
+
+pub type Mistake =
+  | no_name
+  | bad_name(Text)
+  | bad_letter(Text)
+  | bad_color(Text)
+  | unknown_color(Text)
+  | two_letters(Text)
+  | two_colors(Text)
+  | shared_letter(Char)
+  | masks_itself(Text)
+  | too_few_versions
+  | out_of_letters
+
+pub fn Mistake.message(self) -> Text {
+  match self {
+    :no_name => "a version's name is missing"
+    :bad_name(name) => "\"{name}\" isn't a name. Use letters, digits, spaces and hyphens"
+    :bad_letter(name) => "the letter for {name} has to be one of A to Z or a to z"
+    :bad_color(name) => "the color for {name} has to be six hexadecimal digits, as in #c8d0ff"
+    :unknown_color(name) => "what color is {name}? Write it as in {name}#c8d0ff, or use one of {colors.names().join(", ")}"
+    :two_letters(name) => "{name} has two different letters"
+    :two_colors(name) => "{name} has two different colors"
+    :shared_letter(letter) => "two versions have the letter {letter}"
+    :masks_itself(name) => "the rules go in a circle, so {name} would mask itself"
+    :too_few_versions => "a gene needs at least two versions, as in \"black > white\""
+    :out_of_letters => "there are more versions than letters to write them with"
+  }
+}
+
+// What the teacher has said about one version.
+data Entry { name: Text, letter: Char?, color: Text? }
+
+const alphabet = "abcdefghijklmnopqrstuvwxyz"
+
+// Commas separate chains. In a chain, each version masks those after it.
+pub fn parse(rules: Str) -> Gene {
+  var entries = List<Entry>(), stated = Set<(Size, Size)>()
+  for chain in rules.split(',') {
+    var previous: Size? = none
+    for written in chain.split('>') {
+      position = merge(edit entries, parse_entry(written))
+      if previous is some(masker) { stated.add((masker, position)) }
+      previous = position
+    }
+  }
+
+  if entries.size < 2 { fail Mistake.too_few_versions }
+  if entries.size > 2 * alphabet.size { fail Mistake.out_of_letters }
+  maskers = all_maskers(entries.size, stated)
+  for position, entry in entries {
+    if maskers[position].has(position) { fail Mistake.masks_itself(entry.name) }
+  }
+
+  // A version has more maskers than any of its maskers has, so this puts it after them.
+  order = List.filled_by(entries.size, position => position).sorted_by(at => maskers[at].size)
+  var labels = List<Label>(), masking = Set<Pair>(), taken = chosen_letters(entries)
+  for second, position in order {
+    labels.push(label_for(entries[position], not maskers[position].is_empty(), edit taken))
+    for first in 0..second {
+      if maskers[position].has(order[first]) { masking.add(Pair { first, second }) }
+    }
+  }
+
+  Gene { labels, masking }
+}
+
+// Reads [LETTER=]NAME[#RRGGBB].
+fn parse_entry(written: Str) -> Entry {
+  (head, digits) = written.cut('#')
+  (before, after) = head.cut('=')
+  name = unicode.nfc(unicode.lower(unicode.trim(after else before))).words().list().join(" ")
+  if name.is_empty() { fail Mistake.no_name }
+  if not name.char_list().all(is_name_char) { fail Mistake.bad_name(name) }
+
+  var entry = Entry { name, letter: none, color: none }
+  if after is not none {
+    letter = before.trim()
+    if letter.size != 1 or not letter[0].is_letter() { fail Mistake.bad_letter(entry.name) }
+    entry.letter = Char(letter[0])
+  }
+
+  if digits is some(text) {
+    entry.color = colors.from_digits(text.trim()) else fail Mistake.bad_color(entry.name)
+  }
+
+  entry
+}
+
+fn is_name_char(c: Char) -> Bool {
+  unicode.is_letter(c) or unicode.category(c).label.starts_with("M") or c is '0'..='9' | ' ' | '-'
+}
+
+// Adds the entry to what's known of its version, and returns that version's position.
+fn merge(edit entries: List<Entry>, take entry: Entry) -> Size {
+  position = entries.find_where(known => known.name == entry.name) else {
+    entries.push(entry)
+    return entries.size - 1
+  }
+
+  edit known = entries[position]
+  if known.letter is none { known.letter = entry.letter }
+  if known.color is none { known.color = entry.color }
+  if entry.letter is not none and entry.letter != known.letter {
+    fail Mistake.two_letters(entry.name)
+  }
+
+  if entry.color is not none and entry.color != known.color { fail Mistake.two_colors(entry.name) }
+
+  position
+}
+
+// Returns, for each version, those that mask it directly or through others. Each item of `stated`
+// is a masker and a version that it masks.
+fn all_maskers(count: Size, stated: Set<(Size, Size)>) -> List<Set<Size>> {
+  var maskers = List.filled(count, Set<Size>())
+  for (masker, masked) in stated { maskers[masked].add(masker) }
+  for middle in 0..count {
+    above = copy maskers[middle]
+    for edit others in maskers {
+      if others.has(middle) { others.add_all(above) }
+    }
+  }
+
+  maskers
+}
+
+fn chosen_letters(entries: [Entry]) -> Set<Char> {
+  var letters = Set<Char>()
+  for letter in entries.filter_map(entry => entry.letter) {
+    if not letters.add(letter) { fail Mistake.shared_letter(letter) }
+  }
+
+  letters
+}
+
+fn label_for(entry: Entry, is_masked: Bool, edit taken: Set<Char>) -> Label {
+  color = entry.color else colors.named(entry.name) else fail Mistake.unknown_color(entry.name)
+  letter = entry.letter else free_letter(entry.name, is_masked, taken)
+  taken.add(letter)
+  Label { name: entry.name, letter, color }
+}
+
+// As in a textbook, a version that nothing masks gets a capital, and the others get small letters.
+fn free_letter(name: Str, is_masked: Bool, taken: Set<Char>) -> Char {
+  small = "{name}{alphabet}"
+  capital = small.upper_ascii()
+  choices = if is_masked { small + capital } else { capital + small }
+  choices.char_list().first_where(c => c is 'a'..='z' | 'A'..='Z' and not taken.has(c))
+    else panic("parse allows no more versions than letters")
+}

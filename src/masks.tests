@@ -1,0 +1,78 @@
+fn coats(rules: Str) -> Text {
+  parsed = parse(rules)
+  parsed.pairs()
+    .map(pair => "{parsed.pair_text(pair)} {parsed.coat_text(parsed.coat_of(pair))}")
+    .join(", ")
+}
+
+expect coats("black > brown") == "BB black, Bb black, bb brown"
+expect coats("red, white") == "RR red, RW red and white, WW white"
+expect coats("A=agouti > a = black") == "AA agouti, Aa agouti, aa black"
+
+expect coats("brown > cream, Black>BROWN")
+  == "BB black, Bb black, Bc black, bb brown, bc brown, cc cream"
+
+test "versions with the same initial get different letters" {
+  expect parse("black > brown > blue, b=white").labels.map(label => label.letter)
+    == ['B', 'b', 'r', 'l']
+}
+
+test "a version can have any name and color" {
+  expect parse("Moon  lit #C8D0FF > écru#eeeecc, moon lit > black#000000").labels == [
+    Label { name: "moon lit", letter: 'M', color: "#c8d0ff" },
+    Label { name: "écru", letter: 'c', color: "#eeeecc" },
+    Label { name: "black", letter: 'b', color: "#000000" },
+  ]
+}
+
+test "mistakes are refused" {
+  expect parse("") fails :no_name
+  expect parse("black >> white") fails :no_name
+  expect parse("black") fails :too_few_versions
+  expect parse("white < black") fails :bad_name("white < black")
+  expect parse("Bb=black > white") fails :bad_letter("black")
+  expect parse("black#00 > white") fails :bad_color("black")
+  expect parse("black > plaid") fails :unknown_color("plaid")
+  expect parse("B=black > white, K=black") fails :two_letters("black")
+  expect parse("black#000000 > white, black#111111") fails :two_colors("black")
+  expect parse("B=black > B=brown") fails :shared_letter('B')
+  expect parse("black > black, white") fails :masks_itself("black")
+  expect parse("black > white > red, red > black") fails :masks_itself("black")
+}
+
+test "every letter can be used, but no more" {
+  names = List.filled_by(53, n => "shade {n}#808080")
+  expect Set.of(parse(names[..52].join(">")).labels.map(label => label.letter)).size == 52
+  expect parse(names.join(">")) fails :out_of_letters
+}
+
+test "any text is read or refused" (rules: Text) {
+  _ = parse(rules) catch _ { return }
+}
+
+type Shade = black | brown | cream | white | red
+
+fn leads_to(rules: [(Shade, Shade)], from: Str, to: Str, steps: Int) -> Bool {
+  steps > 0
+    and rules.any(
+      ((masker, masked)) => masker.name == from
+        and (masked.name == to or leads_to(rules, masked.name, to, steps - 1))
+    )
+}
+
+test "one version masks another just if a path of rules says so" (drawn: List<(Shade, Shade)>) {
+  rules = Set.of(drawn).keys()
+  text = (["black, white"] + rules.map(rule => "{rule.0.name} > {rule.1.name}")).join(", ")
+  if Shade.all.any(shade => leads_to(rules, shade.name, shade.name, 5)) {
+    expect parse(text) fails :masks_itself(_)
+    return
+  }
+
+  parsed = parse(text)
+  for one, masker in parsed.labels {
+    for other, masked in parsed.labels {
+      is_masked = one != other and parsed.coat_of(Pair(one, other)) == :plain(one)
+      expect is_masked == leads_to(rules, masker.name, masked.name, 5)
+    }
+  }
+}
