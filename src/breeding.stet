@@ -1,0 +1,82 @@
+// Breeds a family at random, and hides some of its coats.
+import random { Rng }
+import ./chart { Chart, fits, is_inherited, is_inherited_by }
+import ./family { Family, Sex }
+import ./gene { Coat, Gene, Pair, Version }
+
+pub type Generations = Int where it >= 2, "has to be at least 2"
+pub type Percent = Int where 0 <= it <= 100, "has to be from 0 to 100"
+
+// With these, a chart keeps to about the width of a page.
+const litters_per_generation = 2
+const smallest_litter = 2
+const largest_litter = 4
+
+pub fn random_family(generations: Generations, edit rng: Rng) -> Family {
+  var hares = Family(random_sex(edit rng))
+  for generation in 0..generations - 1 {
+    adults = hares.ids().filter(id => hares.hares[id].generation == generation)
+    for parent in rng.sample(adults, litters_per_generation).sorted() {
+      size = rng.between(smallest_litter, largest_litter)
+
+      // allow(slow-guard): a family has few hares.
+      hares.add_litter(parent, List.filled_by(size, _ => random_sex(edit rng)))
+    }
+  }
+
+  hares
+}
+
+pub fn random_history(coat_gene: Gene, hares: Family, edit rng: Rng) -> List<Pair> {
+  claim is_inherited(coat_gene, hares, result)
+
+  var history = List<Pair>()
+  for id, hare in hares.hares {
+    invariant history.size == id
+    invariant every done in 0..id { is_inherited_by(coat_gene, hares, history, done) }
+
+    history.push(match hare.parents {
+      some(parents) => Pair(
+        random_copy(history[parents.mother], edit rng),
+        random_copy(history[parents.father], edit rng),
+      )
+      none => Pair(rng.below(coat_gene.labels.size), rng.below(coat_gene.labels.size))
+    })
+  }
+
+  history
+}
+
+// Returns the history's chart, with that share of its coats hidden, to the nearest hare.
+pub fn hide_coats(
+  coat_gene: Gene,
+  hares: Family,
+  history: [Pair],
+  share: Percent,
+  edit rng: Rng,
+) -> Chart {
+  proved require is_inherited(coat_gene, hares, history)
+  claim fits(result, history)
+  claim identical(result.gene, coat_gene)
+
+  hidden = Set.of(rng.sample(hares.ids(), (history.size * share + 50) / 100))
+  var coats = List<Coat?>()
+  for id, pair in history {
+    invariant coats.size == id
+    invariant every done in 0..id {
+      coats[done] is none or coats[done] == some(coat_gene.coat_of(history[done]))
+    }
+
+    coats.push(if hidden.has(id) { none } else { some(coat_gene.coat_of(pair)) })
+  }
+
+  Chart { gene: coat_gene, family: hares, coats }
+}
+
+fn random_sex(edit rng: Rng) -> Sex {
+  if rng.below(2) == 0 { :doe } else { :buck }
+}
+
+fn random_copy(pair: Pair, edit rng: Rng) -> Version {
+  if rng.below(2) == 0 { pair.first } else { pair.second }
+}

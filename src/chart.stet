@@ -1,0 +1,55 @@
+// What a student sees, and what it means for a family history to be consistent with it. A history
+// is a list that has each hare's pair.
+import ./family { Family, HareId }
+import ./gene { Coat, Gene, Pair, gives_coat, has_one_from_each }
+
+// A hidden coat is none. A chart doesn't hold the history that was bred, so nothing that's worked
+// out or drawn from a chart can depend on it.
+pub data Chart { gene: Gene, family: Family, coats: List<Coat?> }
+  where coats.size == family.hares.size
+
+pub fn Chart.allows(self, history: [Pair]) -> Bool {
+  claim result == fits(self, history)
+
+  if history.size != @coats.size { return false }
+  for id, pair in history {
+    invariant every done in 0..id {
+      is_inherited_by(@gene, @family, history, done) and matches_coat(self, history, done)
+    }
+
+    if pair.second >= @gene.labels.size { return false }
+    if @coats[id] is some(coat) and @gene.coat_of(pair) != coat { return false }
+    if @family.hares[id].parents is some(parents) {
+      if not pair.can_come_from(history[parents.mother], history[parents.father]) { return false }
+    }
+  }
+
+  true
+}
+
+// The history obeys the rule of inheritance, and gives every coat that the chart shows. How likely
+// it is plays no part.
+pub spec fn fits(chart: Chart, history: [Pair]) -> Bool {
+  is_inherited(chart.gene, chart.family, history)
+    and every id in 0..history.size { matches_coat(chart, history, id) }
+}
+
+pub spec fn is_inherited(gene: Gene, family: Family, history: [Pair]) -> Bool {
+  history.size == family.hares.size
+    and every id in 0..history.size { is_inherited_by(gene, family, history, id) }
+}
+
+pub spec fn is_inherited_by(gene: Gene, family: Family, history: [Pair], id: Int) -> Bool {
+  if id < 0 or id >= history.size or id >= family.hares.size { return false }
+  if history[id].second >= gene.labels.size { return false }
+  parents = family.hares[id].parents else return true
+  parents.mother < id
+    and parents.father < id
+    and has_one_from_each(history[id], history[parents.mother], history[parents.father])
+}
+
+pub spec fn matches_coat(chart: Chart, history: [Pair], id: Int) -> Bool {
+  if id < 0 or id >= history.size or id >= chart.coats.size { return false }
+  coat = chart.coats[id] else return true
+  gives_coat(chart.gene, history[id], coat)
+}
