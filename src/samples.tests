@@ -1,0 +1,84 @@
+// Charts for tests, and a slow model that lists their histories.
+import ./chart { Chart }
+import ./family { Family, HareId, Sex }
+import ./gene { Gene, Pair }
+import ./masks
+
+// Each litter is a parent and a number of young. Hare 0 is a doe, and the young of a litter are
+// bucks and does by turns. `coats` is separated by commas, with ? for a hidden one.
+pub fn chart_of(rules: Str, litters: [(HareId, Size)], coats: Str) -> Chart {
+  parsed = masks.parse(rules)
+  all_coats = parsed.pairs().map(pair => parsed.coat_of(pair))
+  Chart {
+    gene: parsed,
+    family: family_of(litters),
+    coats: coats.split(',').map(text => if text.trim() == "?" {
+      none
+    } else {
+      some(all_coats.first_where(coat => parsed.coat_text(coat) == text.trim()) else panic("typo"))
+    }),
+  }
+}
+
+pub fn family_of(litters: [(HareId, Size)]) -> Family {
+  var hares = Family(:doe)
+  for (parent, size) in litters {
+    hares.add_litter(parent, List.filled_by(size, n => if n % 2 == 0 { Sex.buck } else { Sex.doe }))
+  }
+
+  hares
+}
+
+pub table Rules | text: Str {
+  dominant      | "black > white"
+  patches       | "red, white"
+  series        | "black > brown > cream"
+  blood_groups  | "black > cream, white > cream"
+  one_on_top    | "black > red, black > white"
+}
+
+// These are small enough for the model.
+pub const small_families: List<List<(HareId, Size)>> = [
+  [(0, 4)],
+  [(0, 2), (2, 2)],
+  [(0, 1), (2, 1), (4, 1)],
+  [(0, 2), (2, 1), (3, 1)],
+]
+
+// Tries every way of handing down copies, and keeps those that give the coats of `seen`. It's
+// written from the spec, and uses none of the program's rules.
+pub fn all_histories(shown: Chart, seen: [HareId]) -> List<List<Pair>> {
+  var histories: List<List<Pair>> = [[]]
+  every_version = List.filled_by(shown.gene.labels.size, n => n)
+  for id, hare in shown.family.hares {
+    var longer = List<List<Pair>>()
+    for history in histories {
+      var eggs = copy every_version, sperm = copy every_version, pairs = Set<Pair>()
+      if hare.parents is some(parents) {
+        eggs = [history[parents.mother].first, history[parents.mother].second]
+        sperm = [history[parents.father].first, history[parents.father].second]
+      }
+
+      for a in eggs {
+        for b in sperm { pairs.add(Pair { first: min(a, b), second: max(a, b) }) }
+      }
+
+      for pair in pairs {
+        if seen.has(id) and shown.coats[id] is some(coat) {
+          if shown.gene.coat_text(coat) != model_coat(shown.gene, pair) { continue }
+        }
+
+        longer.push(history + [pair])
+      }
+    }
+
+    histories = longer
+  }
+
+  histories
+}
+
+pub fn model_coat(coat_gene: Gene, pair: Pair) -> Text {
+  (first, second) = (coat_gene.labels[pair.first].name, coat_gene.labels[pair.second].name)
+  if first == second or coat_gene.masking.has(pair) { first } else { "{first} and {second}" }
+}
