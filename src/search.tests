@@ -1,0 +1,55 @@
+import random
+import ./breeding
+import ./masks
+import ./samples { Rules, all_histories, chart_of, family_of, model_coat, small_families }
+
+fn solution_for(shown: Chart, hare: HareId, ask: Ask) -> Solution? {
+  solutions(shown).first_where(solution => solution.question == Question { hare, ask })
+}
+
+test "a solution names only the relatives that matter" {
+  shown = chart_of("black > white", [(0, 4)], "black, black, black, white, white, black")
+  expect solution_for(shown, 0, :pair)?.clues == some([0, 3])
+  expect solution_for(shown, 2, :pair) is none
+}
+
+test "a question that the hare's own coat answers isn't offered" {
+  shown = chart_of("black > white", [(0, 1)], "white, white, white")
+  expect solutions(shown).is_empty()
+}
+
+test "a clue passes through a hidden hare" {
+  shown = chart_of("black > white", [(0, 1), (2, 1)], "white, black, ?, white, black")
+  solution = solution_for(shown, 2, :pair) else panic("it's settled")
+  expect solution.answer == :pair(Pair(0, 1))
+  expect solution.clues.sorted() == [0, 3, 4]
+}
+
+test "every history that gives the clues' coats agrees, and no step is idle" (
+  seed: Int,
+  rules: Rules,
+  hidden: breeding.Percent,
+) {
+  var rng = random.new(seed)
+  coat_gene = masks.parse(rules.text)
+  hares = family_of(small_families[rng.below(small_families.size)])
+  history = breeding.random_history(coat_gene, hares, edit rng)
+  shown = breeding.hide_coats(coat_gene, hares, history, hidden, edit rng)
+  for solution in rng.sample(solutions(shown), 2) {
+    pairs = Set.of(all_histories(shown, solution.clues).map(each => each[solution.question.hare]))
+    expect pairs.has(history[solution.question.hare])
+    for pair in pairs {
+      expect match (solution.question.ask, solution.answer) {
+        (:pair, :pair(said)) => said == pair
+        (:coat, :coat(said)) => coat_gene.coat_text(said) == model_coat(coat_gene, pair)
+        (:carries(version), :carries(said)) => said == [pair.first, pair.second].has(version)
+        else => false
+      }
+    }
+
+    moves = solution.steps.map(step => step.move)
+    for at in 0..moves.size {
+      expect solution_by(shown, solution.question, moves[..at] + moves[at + 1..]) is none
+    }
+  }
+}
