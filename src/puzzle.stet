@@ -1,0 +1,114 @@
+// Breeds many families, and keeps the one that makes the best puzzle.
+import random { Rng }
+import ./breeding { Generations, Percent }
+import ./chart { Chart, fits }
+import ./gene { Gene, Pair }
+import ./question { Ask, Question }
+import ./reasoning { Solution, is_right_in, is_sound }
+import ./search
+
+pub type QuestionCount = Int where it >= 1, "has to be at least 1"
+pub data Recipe { gene: Gene, generations: Generations, hidden: Percent, questions: QuestionCount }
+
+// `history` is the one that was bred. It's private, so no page can show it.
+pub type Puzzle {
+  pub readonly chart: Chart,
+  pub readonly solutions: List<Solution>,
+  history: List<Pair>,
+}
+  // The chart is one that could really happen.
+  claim fits(@chart, @history)
+
+  // All consistent family histories agree on each answer.
+  claim every solution in @solutions {
+    every other: List<Pair> {
+      if fits(@chart, other) { is_right_in(@chart.gene, solution, other) }
+    }
+  }
+
+  // The relatives that a solution names are enough to settle it.
+  claim every solution in @solutions { is_sound(@chart, solution) }
+
+// No family had enough hares to ask about. `most` is the most that any had.
+pub data TooFewQuestions { most: Size }
+
+const families_to_compare = 40
+const families_to_try = 400
+
+pub fn Puzzle.new(recipe: Recipe, seed: Int) -> Puzzle {
+  claim if succeeds { result.solutions.size == recipe.questions }
+  claim if succeeds { identical(result.chart.gene, recipe.gene) }
+
+  var rng = random.new(seed), candidates = List<Puzzle>(), most: Size = 0
+  for _ in 0..families_to_try {
+    invariant every each in candidates {
+      each.solutions.size == recipe.questions and identical(each.chart.gene, recipe.gene)
+    }
+
+    candidate = random_puzzle(recipe, edit rng)
+    most = max(most, candidate.solutions.size)
+    if candidate.solutions.size == recipe.questions { candidates.push(candidate) }
+    if candidates.size == families_to_compare { break }
+  }
+
+  candidates.max_by(each => each.interest()) else fail TooFewQuestions { most }
+}
+
+pub fn Puzzle.questions(self) -> List<Question> { @solutions.map(solution => solution.question) }
+
+// This may have fewer questions than the recipe asks for.
+fn random_puzzle(recipe: Recipe, edit rng: Rng) -> Puzzle {
+  claim identical(result.chart.gene, recipe.gene)
+
+  hares = breeding.random_family(recipe.generations, edit rng)
+  history = breeding.random_history(recipe.gene, hares, edit rng)
+  shown = breeding.hide_coats(recipe.gene, hares, history, recipe.hidden, edit rng)
+  offered = search.solutions(shown)
+  solutions = choose(offered, recipe.questions, edit rng).map(at => offered[at])
+  Puzzle { chart: shown, solutions, history }
+}
+
+// Returns the positions of up to `count` solutions about different hares, with the shortest first.
+fn choose(offered: [Solution], count: QuestionCount, edit rng: Rng) -> List<Size> {
+  var left = List<Size>.filled_by(offered.size, at => at)
+  rng.shuffle(edit left)
+  var chosen = List<Size>(), earlier = List<Solution>()
+  while chosen.size < count {
+    best = copy left.max_by(at => appeal(offered[at], earlier, count)) else break
+    chosen.push(best)
+    earlier.push(offered[best])
+    left.retain(at => offered[at].question.hare != offered[best].question.hare)
+  }
+
+  chosen.sorted_by(at => offered[at].steps.size)
+}
+
+// Rates a solution as the next of `count`. The questions should grow from two steps to about seven,
+// ask different things, and not repeat each other's reasoning.
+fn appeal(solution: Solution, earlier: [Solution], count: QuestionCount) -> Int {
+  ideal_steps = 2 + 6 * earlier.size / count
+  repeated_steps = solution.steps.count(
+    step => earlier.any(other => other.steps.any(each => each.move == step.move))
+  )
+  alike = earlier.count(other => is_same_kind(other.question.ask, solution.question.ask))
+  same_answers = earlier.count(other => other.answer == solution.answer)
+
+  // Finding a whole pair is the heart of the lesson, so it may come up more often.
+  bonus = if solution.question.ask is :pair { 3 } else { 0 }
+  bonus
+    - 2 * (solution.steps.size - ideal_steps).abs()
+    - repeated_steps
+    - 3 * (alike + same_answers)
+}
+
+fn is_same_kind(one: Ask, other: Ask) -> Bool {
+  one == other or (one is :carries(_) and other is :carries(_))
+}
+
+// Good questions count for most, and a colorful chart helps.
+fn Puzzle.interest(self) -> Int {
+  var total = 3 * Set.of(@chart.coats.filter_map(coat => coat)).size
+  count = QuestionCount.of(@solutions.size) else return total
+  for at, solution in @solutions { total += appeal(solution, @solutions[..at], count) }
+  total
+}
