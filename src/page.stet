@@ -1,0 +1,99 @@
+// An SVG page that's filled from the top down, and is as long as it needs to be.
+import markup
+import unicode
+import unicode/wrapping
+
+pub const ink = "#33302b"
+pub const faint = "#6d675d"
+pub const accent = "#b5341f"
+pub const margin = 30
+
+// A page of the usual width prints at 190 mm, which fits both A4 and US Letter.
+pub const usual_width = 1000
+const millimeters_per_unit = 0.19
+
+pub data Font { size: Int, is_bold: Bool = false, color: Text = ink }
+
+pub const body_font = Font { size: 16 }
+pub const bold_font = Font { size: 16, is_bold: true }
+pub const small_font = Font { size: 13, color: faint }
+
+// `top` is where the next thing goes.
+pub data Page { title: Text, width: Int, top: Int, parts: List<Html> }
+
+// Starts a page that has room between its margins for something `widest` across.
+pub fn Page.new(title: Str, widest: Int) -> Page {
+  heading = Font { size: 32, is_bold: true }.text(margin, margin + 28, title)
+  Page { title, width: max(usual_width, widest + 2 * margin), top: margin + 44, parts: [heading] }
+}
+
+pub fn Page.room(self) -> Int { @width - 2 * margin }
+
+// Adds a picture whose own origin is its top left corner.
+pub fn Page.add(edit self, picture: Html, height: Int) {
+  @parts.push(moved(margin, @top, picture))
+  @top += height
+}
+
+pub fn Page.add_paragraph(edit self, words: Str, font: Font = body_font) {
+  (picture, height) = font.paragraph(words, @room())
+  @add(picture, height + 6)
+}
+
+pub fn Page.add_heading(edit self, words: Str) {
+  title = Font { size: 20, is_bold: true }.text(0, 30, words)
+  @add("{title}<path d='M0 38H{@room()}' stroke='#cfc8b8'/>", 48)
+}
+
+pub fn Page.svg(self) -> Text {
+  height = @top + margin
+  file: Html = """
+    <svg xmlns="http://www.w3.org/2000/svg" viewBox="0 0 {@width} {height}"
+      width="{millimeters(@width)}mm" height="{millimeters(height)}mm"
+      font-family="Helvetica, Arial, Liberation Sans, sans-serif">
+    <title>{@title}</title>
+    <rect width="{@width}" height="{height}" fill="#ffffff"/>
+    {@parts}</svg>
+
+    """
+  file.xml()
+}
+
+fn millimeters(units: Int) -> Text { (F64(units) * millimeters_per_unit).to_fixed(1) }
+
+pub fn moved(x: Int, y: Int, picture: Html) -> Html {
+  "<g transform='translate({x} {y})'>{picture}</g>\n"
+}
+
+pub type Anchor = start | middle | end
+
+pub fn Font.text(self, x: Int, baseline: Int, words: Str, anchor: Anchor = :start) -> Html {
+  weight = if @is_bold { "bold" } else { "normal" }
+  "<text x='{x}' y='{baseline}' font-size='{@size}' font-weight='{weight}' fill='{@color}' text-anchor='{anchor.name}'>{words}</text>\n"
+}
+
+pub fn Font.line_height(self) -> Int { @size * 4 / 3 }
+
+// Returns the wrapped text, and its height.
+pub fn Font.paragraph(self, words: Str, width: Int) -> (Html, Int) {
+  var rows = List<Html>()
+  for at, row in wrapping.at_spaces(words, F64(width), part => F64(@width_of(part))) {
+    rows.push(@text(0, @size + at * @line_height(), row))
+  }
+
+  ("{rows}", rows.size * @line_height())
+}
+
+// An SVG file can't measure its text, so this estimates Helvetica's widths, on the generous side.
+pub fn Font.width_of(self, words: Str) -> Int {
+  percent = words.char_list().sum(c => match c {
+    ' ' | 'i' | 'j' | 'l' | 'f' | 't' | 'I' | '.' | ',' | ':' => 28
+    'r' | '-' | '(' | ')' => 34
+    'm' | 'w' | 'M' | 'W' => 88
+    'A'..='Z' => 74
+    '!'..='~' => 56
+    else => 66 * unicode.char_width(c)
+  })
+
+  (percent * @size * if @is_bold { 110 } else { 100 }).ceil_div(100 * 100)
+}
