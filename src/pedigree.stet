@@ -27,14 +27,14 @@ pub fn add_to(edit sheet: Page, shown: Chart, asked: [HareId]) {
   left = (sheet.room() - column_width * (column_count(columns) - layout.slot)) / 2
   caption_rows = shown.family.ids().map(id => caption(shown, id).size).max() else 0
   below_center = radius + 22 + caption_rows * small_font.line_height()
-  row_height = below_center + radius + 24
+  row_height = below_center + radius + 34
 
   centers = shown.family.ids().map(id => Point {
     x: left + columns[id] * column_width,
     y: radius + 10 + shown.family.hares[id].generation * row_height,
   })
 
-  var parts: List<Html> = [family_lines(shown.family, centers, radius + 16)]
+  var parts: List<Html> = [family_lines(shown.family, centers, radius + 22)]
   for id, center in centers {
     parts.push(moved(center.x, center.y, labeled_hare(shown, id, asked.find(id))))
   }

@@ -11,7 +11,7 @@ const meadow = "#eef4e2"
 // A hidden coat is none, and is drawn as a hare behind a bush.
 pub fn framed(coat_gene: Gene, sex: Sex, coat: Coat?) -> Html {
   inside = if coat is some(shown) { hare(coat_gene, shown) } else { bush() }
-  "{frame(sex, radius, meadow)}{inside}"
+  "{frame(sex, radius, meadow)}<g transform='translate(0 1) scale(0.92)'>{inside}</g>"
 }
 
 pub fn frame(sex: Sex, half: Int, fill: Str, stroke: Str = ink) -> Html {

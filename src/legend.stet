@@ -1,0 +1,53 @@
+// Draws each coat that the gene can give, with the pairs that give it.
+import markup
+import ./gene { Coat, Gene, Pair }
+import ./page { Page, body_font, bold_font, moved }
+import ./portrait
+import ./wording
+
+const picture_width = 52
+const gap = 26
+const row_height = 58
+
+data Card { coat: Coat, name: Text, pairs: Text }
+
+pub fn least_width(coat_gene: Gene) -> Int {
+  cards(coat_gene).map(card => card.width()).max() else panic("a gene has versions")
+}
+
+pub fn add_to(edit sheet: Page, coat_gene: Gene) {
+  var parts = List<Html>(), x = 0, y = 0
+  for card in cards(coat_gene) {
+    if x > 0 and x + card.width() > sheet.room() {
+      x = 0
+      y += row_height
+    }
+
+    parts += [
+      moved(x + 24, y + 30, portrait.hare(coat_gene, card.coat)),
+      bold_font.text(x + picture_width, y + 28, card.name),
+      body_font.text(x + picture_width, y + 48, card.pairs),
+    ]
+
+    x += card.width() + gap
+  }
+
+  sheet.add("{parts}", y + row_height)
+}
+
+fn cards(coat_gene: Gene) -> List<Card> {
+  var by_coat = Map<Coat, List<Pair>>()
+  for pair in coat_gene.pairs() {
+    by_coat.get_or_insert(coat_gene.coat_of(pair), []).push(pair)
+  }
+
+  by_coat.map((coat, pairs) => Card {
+    coat,
+    name: coat_gene.coat_text(coat),
+    pairs: wording.pairs_text(coat_gene, pairs),
+  })
+}
+
+fn Card.width(self) -> Int {
+  picture_width + max(bold_font.width_of(@name), body_font.width_of(@pairs))
+}

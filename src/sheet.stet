@@ -1,0 +1,65 @@
+// The students' page. It's given the chart and the questions, and never sees an answer.
+import markup
+import ./chart { Chart }
+import ./legend
+import ./page { Page, body_font, bold_font, faint, moved, small_font }
+import ./pedigree
+import ./question { Question }
+import ./wording
+
+pub const title = "The Hares' Hidden Colors"
+
+const instructions =
+  "Every hare has two copies of the coat gene, one from its mother and one from its father."
+
+const symbols =
+  "Circles are females and squares are males. A hare behind a bush is hiding its coat."
+
+const advice =
+  "Each answer can be proved from the chart. Careful: what is likely in a litter is not proof."
+
+pub fn svg(shown: Chart, questions: [Question], seed: Int) -> Text {
+  var sheet = Page(title, max(pedigree.least_width(shown), legend.least_width(shown.gene)))
+  sheet.parts.push(moved(sheet.width - page.margin - 400, page.margin + 26, blank("Name", 400)))
+  sheet.add_paragraph("{instructions} {wording.gene_text(shown.gene)}")
+  legend.add_to(edit sheet, shown.gene)
+
+  sheet.add_heading("The family")
+  sheet.add_paragraph(symbols)
+  pedigree.add_to(edit sheet, shown, questions.map(asked => asked.hare))
+
+  sheet.add_heading("Questions")
+  sheet.add_paragraph(advice)
+  add_questions(edit sheet, shown, questions)
+  sheet.add(small_font.text(sheet.room(), 16, "Puzzle {seed}", :end), 16)
+  sheet.svg()
+}
+
+// The questions go in two columns.
+fn add_questions(edit sheet: Page, shown: Chart, questions: [Question]) {
+  (indent, gutter) = (34, 30)
+  column_width = (sheet.room() + gutter) / 2
+  text_width = column_width - gutter - indent
+  for first in 0..questions.size by 2 {
+    var parts = List<Html>(), row_height = 0
+    for column, asked in questions[first..].first_items(2) {
+      (words, height) = bold_font.paragraph(wording.question_text(shown, asked), text_width)
+      x = column * column_width
+      parts += [
+        moved(x + 12, 22, pedigree.badge(first + column)),
+        moved(x + indent, 12, words),
+        moved(x + indent, height + 38, blank("Answer", text_width)),
+        moved(x + indent, height + 68, blank("Whose coats prove it?", text_width)),
+      ]
+
+      row_height = max(row_height, height + 76)
+    }
+
+    sheet.add("{parts}", row_height)
+  }
+}
+
+// A label and a line to write on, with their baseline at the origin.
+fn blank(label: Str, width: Int) -> Html {
+  "{body_font.text(0, 0, label)}<path d='M{body_font.width_of(label) + 4} 2H{width}' stroke='{faint}' stroke-width='0.8'/>"
+}
