@@ -50,7 +50,7 @@ fn version_text(coat_gene: Gene, version: Version) -> Text {
   "{coat_gene.labels[version].name} ({coat_gene.labels[version].letter})"
 }
 
-fn capitalized(words: Str) -> Text {
+pub fn capitalized(words: Str) -> Text {
   first = unicode.first_graphemes(words, 1)
   unicode.upper(first) + words[first.size..]
 }
