@@ -3,13 +3,14 @@ import cli
 import io
 import system
 import ./breeding { Generations, Percent }
+import ./key
 import ./masks
 import ./puzzle { Puzzle, QuestionCount, Recipe }
 import ./sheet
 
 type Seed = Int where it >= 0, "can't be negative"
 
-// Makes an inheritance puzzle about a family of hares, and saves its sheet as SVG.
+// Makes an inheritance puzzle about a family of hares, and saves its sheet and its key as SVG.
 //
 // In the masking rules, each version masks those after it, and commas separate chains, as in
 // "black > cream, white > cream". If neither of a hare's versions masks the other, it has patches.
@@ -30,11 +31,21 @@ Options is cli.Cli {
 // A fresh seed is short enough to copy from a printed page.
 const fresh_seeds = 1_000_000
 
-fn save(folder: Path, seed: Seed, made: Puzzle) {
-  sheet_file: Path = "{folder}/hares-{seed}-sheet.svg"
+// The seed may have been used before with other options. The old sheet goes first and the new one
+// comes last, so that a failure never leaves a sheet beside the wrong key.
+fn save(folder: Path, seed: Seed, sheet_svg: Str, key_svg: Str) {
+  (sheet_name, key_name) = ("hares-{seed}-sheet.svg", "hares-{seed}-key.svg")
   io.make_folders(folder)
-  io.save(sheet_file, sheet.svg(made.chart, made.questions(), seed))
-  Console.print("Saved hares-{seed}-sheet.svg")
+  io.remove("{folder}/{sheet_name}")
+  io.save("{folder}/{key_name}", key_svg)
+  io.save("{folder}/{sheet_name}", sheet_svg)
+  Console.print("Saved {sheet_name} and {key_name}")
+}
+
+// Rules that were accepted have no quote in them.
+fn Options.text(self, seed: Seed) -> Text {
+  spaced = @masks.replace(">", " > ").replace(",", ", ")  // This lets a long line wrap.
+  "--seed {seed} --masks '{spaced}' --generations {@generations} --questions {@questions} --hide {@hide}"
 }
 
 fn report(exit_code: u8, message: Str) -> u8 {
@@ -60,6 +71,10 @@ fn main() -> u8 {
   }
 
   folder: Path = if options.out is some(named) { named.path() } else { "." }
-  save(folder, seed, made) catch e { return report(3, "{e}") }
+  sheet_svg = sheet.svg(made.chart, made.questions(), seed)
+  save(folder, seed, sheet_svg, key.svg(made, seed, options.text(seed))) catch e {
+    return report(3, "{e}")
+  }
+
   0
 }

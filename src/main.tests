@@ -1,5 +1,5 @@
 // These tests run the real main on a simulated machine.
-import server/scenarios { CommandResult, read_file, run_command }
+import server/scenarios { CommandResult, main_host, read_file, run_command }
 
 fn with_tool(scene: fn()) {
   scenarios.run(main, autostart: false, files: [("taken", "a file")], scene)
@@ -13,11 +13,15 @@ fn refused(exit_code: u8, message: Str) -> CommandResult {
 
 test "the same seed saves the same puzzle" with scenarios {
   with_tool(() => {
-    expect run_command("{small} --seed 7") == CommandResult { stdout: "Saved hares-7-sheet.svg\n" }
+    expect run_command("{small} --seed 7")
+      == CommandResult { stdout: "Saved hares-7-sheet.svg and hares-7-key.svg\n" }
     expect run_command("{small} --seed 7 --out new/folder").exit_code == 0
     saved = read_file("hares-7-sheet.svg") else panic("it was saved")
     expect saved.starts_with("<svg ") and saved.count(">Answer</text>") == 2
     expect read_file("new/folder/hares-7-sheet.svg") == saved
+    answers = read_file("hares-7-key.svg") else panic("it was saved")
+    expect answers.count("Settled by") == 2 and not saved.contains("Settled by")
+    expect read_file("new/folder/hares-7-key.svg") == answers
   })
 }
 
@@ -38,6 +42,23 @@ test "each failure has a message and an exit code" with scenarios {
     expect run_command("{small} --out taken").exit_code == 3
     for option in ["--generations 1", "--questions 0", "--hide 101", "--seed -1"] {
       expect run_command(option).exit_code == 2
+    }
+  })
+}
+
+test "a failing disk never leaves a sheet beside another puzzle's key" with scenarios {
+  with_tool(() => {
+    (earlier, later) = ("{small} --seed 7", "{small} --seed 7 --masks red,white")
+    expect run_command(earlier).exit_code == 0
+    changes_that_work = each(0..16)
+    main_host().edit_disk(disk => { disk.failing_changes = [changes_that_work] })
+    exit_code = run_command(later).exit_code
+    if read_file("hares-7-sheet.svg") is some(saved) {
+      is_later = saved.contains("red (R)")
+      expect read_file("hares-7-key.svg")?.contains("red (R)") == is_later
+      expect exit_code == 3 or (exit_code == 0 and is_later)
+    } else {
+      expect exit_code == 3
     }
   })
 }

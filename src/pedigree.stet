@@ -1,7 +1,7 @@
 // Draws a family chart.
 import markup
 import ./chart { Chart }
-import ./family { Family, HareId }
+import ./family { HareId, Litter }
 import ./layout
 import ./page { Font, Page, accent, faint, moved, small_font }
 import ./portrait { radius }
@@ -29,12 +29,15 @@ pub fn add_to(edit sheet: Page, shown: Chart, asked: [HareId]) {
   below_center = radius + 22 + caption_rows * small_font.line_height()
   row_height = below_center + radius + 34
 
-  centers = shown.family.ids().map(id => Point {
-    x: left + columns[id] * column_width,
-    y: radius + 10 + shown.family.hares[id].generation * row_height,
-  })
+  var centers = Map<HareId, Point>()
+  for id, hare in shown.family.hares {
+    centers[id] = Point {
+      x: left + columns[id] * column_width,
+      y: radius + 10 + hare.generation * row_height,
+    }
+  }
 
-  var parts: List<Html> = [family_lines(shown.family, centers, radius + 22)]
+  var parts: List<Html> = [family_lines(shown.family.litters(), centers, radius + 22)]
   for id, center in centers {
     parts.push(moved(center.x, center.y, labeled_hare(shown, id, asked.find(id))))
   }
@@ -43,14 +46,15 @@ pub fn add_to(edit sheet: Page, shown: Chart, asked: [HareId]) {
 }
 
 // Joins each couple, and hangs their young from a bar that's `stem` above the young's centers.
-pub fn family_lines(hares: Family, centers: [Point], stem: Int) -> Html {
+pub fn family_lines(litters: [Litter], centers: Map<HareId, Point>, stem: Int) -> Html {
   var paths = List<Html>()
-  for litter in hares.litters() {
+  for litter in litters {
     (mother, father) = (centers[litter.parents.mother], centers[litter.parents.father])
     young = litter.young.map(id => centers[id])
     bar = young[0].y - stem
-    var path = "M{mother.x} {mother.y}H{father.x}M{(mother.x + father.x) / 2} {mother.y}V{bar}"
-    path += "M{young[0].x} {bar}H{young[young.size - 1].x}"
+    middle = (mother.x + father.x) / 2
+    var path = "M{mother.x} {mother.y}H{father.x}M{middle} {mother.y}V{bar}"
+    path += "M{min(young[0].x, middle)} {bar}H{max(young[young.size - 1].x, middle)}"
     for each in young { path += "M{each.x} {bar}V{each.y}" }
     paths.push("<path d='{path}'/>\n")
   }

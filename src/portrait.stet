@@ -11,13 +11,13 @@ const meadow = "#eef4e2"
 // A hidden coat is none, and is drawn as a hare behind a bush.
 pub fn framed(coat_gene: Gene, sex: Sex, coat: Coat?) -> Html {
   inside = if coat is some(shown) { hare(coat_gene, shown) } else { bush() }
-  "{frame(sex, radius, meadow)}<g transform='translate(0 1) scale(0.92)'>{inside}</g>"
+  "{frame(sex, meadow)}<g transform='translate(0 1) scale(0.92)'>{inside}</g>"
 }
 
-pub fn frame(sex: Sex, half: Int, fill: Str, stroke: Str = ink) -> Html {
+pub fn frame(sex: Sex, fill: Str) -> Html {
   match sex {
-    :doe => "<circle r='{half}' fill='{fill}' stroke='{stroke}' stroke-width='1.5'/>"
-    :buck => "<rect x='{-half}' y='{-half}' width='{2 * half}' height='{2 * half}' rx='2' fill='{fill}' stroke='{stroke}' stroke-width='1.5'/>"
+    :doe => "<circle r='{radius}' fill='{fill}' stroke='{ink}' stroke-width='1.5'/>"
+    :buck => "<rect x='{-radius}' y='{-radius}' width='{2 * radius}' height='{2 * radius}' rx='2' fill='{fill}' stroke='{ink}' stroke-width='1.5'/>"
   }
 }
 
@@ -43,7 +43,7 @@ pub fn hare(coat_gene: Gene, coat: Coat) -> Html {
 }
 
 // Returns the color of the fur and that of its patches, which are the same in a plain coat.
-pub fn fur_colors(coat_gene: Gene, coat: Coat) -> (Text, Text) {
+fn fur_colors(coat_gene: Gene, coat: Coat) -> (Text, Text) {
   match coat {
     :plain(version) => (coat_gene.labels[version].color, coat_gene.labels[version].color)
     :patched(pair) => (coat_gene.labels[pair.first].color, coat_gene.labels[pair.second].color)

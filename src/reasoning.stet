@@ -101,6 +101,17 @@ pub fn Move.subject(self, hares: Family) -> HareId {
   }
 }
 
+// Returns the young hare whose birth the move is about, if it's about one.
+pub fn Move.young(self) -> HareId? {
+  match self {
+    :coat(_) => none
+    :from_parent(young, _)
+      | :from_parents(young)
+      | :from_young(young, _)
+      | :from_young_and_mate(young, _) => young
+  }
+}
+
 // Returns the relatives that the move argues from.
 pub fn Move.sources(self, hares: Family) -> List<HareId> {
   match self {

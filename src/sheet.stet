@@ -7,7 +7,7 @@ import ./pedigree
 import ./question { Question }
 import ./wording
 
-pub const title = "The Hares' Hidden Colors"
+const title = "The Hares' Hidden Colors"
 
 const instructions =
   "Every hare has two copies of the coat gene, one from its mother and one from its father."
