@@ -3,6 +3,7 @@ import cli
 import io
 import system
 import ./breeding { Generations, Percent }
+import ./findings
 import ./key
 import ./masks
 import ./puzzle { Puzzle, QuestionCount, Recipe }
@@ -28,18 +29,21 @@ Options is cli.Cli {
   masks as "--masks RULES", hide as "--hide PERCENT", out as "-o --out FOLDER"
 }
 
+data Pages { sheet: Text, key: Text, solved: Text }
+
 // A fresh seed is short enough to copy from a printed page.
 const fresh_seeds = 1_000_000
 
 // The seed may have been used before with other options. The old sheet goes first and the new one
 // comes last, so that a failure never leaves a sheet beside the wrong key.
-fn save(folder: Path, seed: Seed, sheet_svg: Str, key_svg: Str) {
-  (sheet_name, key_name) = ("hares-{seed}-sheet.svg", "hares-{seed}-key.svg")
+fn save(folder: Path, seed: Seed, pages: Pages) {
+  name = "hares-{seed}"
   io.make_folders(folder)
-  io.remove("{folder}/{sheet_name}")
-  io.save("{folder}/{key_name}", key_svg)
-  io.save("{folder}/{sheet_name}", sheet_svg)
-  Console.print("Saved {sheet_name} and {key_name}")
+  io.remove("{folder}/{name}-sheet.svg")
+  io.save("{folder}/{name}-key.svg", pages.key)
+  io.save("{folder}/{name}-solved.svg", pages.solved)
+  io.save("{folder}/{name}-sheet.svg", pages.sheet)
+  Console.print("For the class: {name}-sheet.svg\nFor you: {name}-key.svg and {name}-solved.svg")
 }
 
 // Rules that were accepted have no quote in them.
@@ -71,10 +75,13 @@ fn main() -> u8 {
   }
 
   folder: Path = if options.out is some(named) { named.path() } else { "." }
-  sheet_svg = sheet.svg(made.chart, made.questions(), seed)
-  save(folder, seed, sheet_svg, key.svg(made, seed, options.text(seed))) catch e {
-    return report(3, "{e}")
+  pages = Pages {
+    sheet: sheet.svg(made.chart, made.questions(), seed),
+    key: key.svg(made, seed, options.text(seed)),
+    solved: findings.svg(made.chart, made.questions(), seed),
   }
+
+  save(folder, seed, pages) catch e { return report(3, "{e}") }
 
   0
 }

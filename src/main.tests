@@ -13,8 +13,10 @@ fn refused(exit_code: u8, message: Str) -> CommandResult {
 
 test "the same seed saves the same puzzle" with scenarios {
   with_tool(() => {
-    expect run_command("{small} --seed 7")
-      == CommandResult { stdout: "Saved hares-7-sheet.svg and hares-7-key.svg\n" }
+    expect run_command("{small} --seed 7") == CommandResult {
+      stdout: "For the class: hares-7-sheet.svg\nFor you: hares-7-key.svg and hares-7-solved.svg\n",
+    }
+
     expect run_command("{small} --seed 7 --out new/folder").exit_code == 0
     saved = read_file("hares-7-sheet.svg") else panic("it was saved")
     expect saved.starts_with("<svg ") and saved.count(">Answer</text>") == 2
@@ -50,12 +52,13 @@ test "a failing disk never leaves a sheet beside another puzzle's key" with scen
   with_tool(() => {
     (earlier, later) = ("{small} --seed 7", "{small} --seed 7 --masks red,white")
     expect run_command(earlier).exit_code == 0
-    changes_that_work = each(0..16)
+    changes_that_work = each(0..20)
     main_host().edit_disk(disk => { disk.failing_changes = [changes_that_work] })
     exit_code = run_command(later).exit_code
     if read_file("hares-7-sheet.svg") is some(saved) {
       is_later = saved.contains("red (R)")
       expect read_file("hares-7-key.svg")?.contains("red (R)") == is_later
+      expect read_file("hares-7-solved.svg")?.contains(">RR<") == is_later
       expect exit_code == 3 or (exit_code == 0 and is_later)
     } else {
       expect exit_code == 3

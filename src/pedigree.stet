@@ -7,6 +7,7 @@ import ./page { Font, Page, accent, faint, moved, small_font }
 import ./portrait { radius }
 
 const name_font = Font { size: 14, is_bold: true }
+const note_font = Font { size: 18, is_bold: true, color: accent }
 
 // Neighbors stand further apart if the page has room.
 const closest_neighbors = 76
@@ -19,14 +20,16 @@ pub fn least_width(shown: Chart) -> Int {
   least_column_width(shown) * column_count(layout.columns(shown.family))
 }
 
-// `asked` lists the hares to mark with a question's number.
-pub fn add_to(edit sheet: Page, shown: Chart, asked: [HareId]) {
+// `asked` lists the hares to mark with a question's number. `notes` is empty, or has a short note
+// to go below each hare.
+pub fn add_to(edit sheet: Page, shown: Chart, asked: [HareId], notes: [Text] = []) {
   columns = layout.columns(shown.family)
   roomy = min(furthest_neighbors / layout.slot, sheet.room() / column_count(columns))
   column_width = max(least_column_width(shown), roomy)
   left = (sheet.room() - column_width * (column_count(columns) - layout.slot)) / 2
   caption_rows = shown.family.ids().map(id => caption(shown, id).size).max() else 0
-  below_center = radius + 22 + caption_rows * small_font.line_height()
+  below_caption = radius + 22 + caption_rows * small_font.line_height()
+  below_center = below_caption + if notes.is_empty() { 0 } else { note_font.line_height() }
   row_height = below_center + radius + 34
 
   var centers = Map<HareId, Point>()
@@ -40,6 +43,9 @@ pub fn add_to(edit sheet: Page, shown: Chart, asked: [HareId]) {
   var parts: List<Html> = [family_lines(shown.family.litters(), centers, radius + 22)]
   for id, center in centers {
     parts.push(moved(center.x, center.y, labeled_hare(shown, id, asked.find(id))))
+    if notes.get(id) is some(note) {
+      parts.push(note_font.text(center.x, center.y + below_caption + 14, note, :middle))
+    }
   }
 
   sheet.add("{parts}", centers[centers.size - 1].y + below_center)
