@@ -92,13 +92,18 @@ fn appeal(solution: Solution, earlier: [Solution], count: QuestionCount) -> Int 
   )
   alike = earlier.count(other => is_same_kind(other.question.ask, solution.question.ask))
   same_answers = earlier.count(other => other.answer == solution.answer)
+  twins = earlier.count(other => is_same_argument(other, solution))
+  repetition = repeated_steps + 3 * (alike + same_answers) + 8 * twins
 
   // Finding a whole pair is the heart of the lesson, so it may come up more often.
   bonus = if solution.question.ask is :pair { 3 } else { 0 }
-  bonus
-    - 2 * (solution.steps.size - ideal_steps).abs()
-    - repeated_steps
-    - 3 * (alike + same_answers)
+  bonus - 2 * (solution.steps.size - ideal_steps).abs() - repetition
+}
+
+// Only the hares differ, as they often do for two young of one litter.
+fn is_same_argument(one: Solution, other: Solution) -> Bool {
+  one.steps.size == other.steps.size
+    and one.steps.map(step => step.left) == other.steps.map(step => step.left)
 }
 
 fn is_same_kind(one: Ask, other: Ask) -> Bool {

@@ -28,3 +28,10 @@ test "it doesn't make up questions when there are too few" {
   expect Puzzle(Recipe { ..small, hidden: 0 }, 1) fails TooFewQuestions { most: 0 }
   expect Puzzle(small, 1) fails TooFewQuestions { most: 2 }
 }
+
+test "no two questions are the same one about different hares" {
+  solutions = Puzzle(usual_recipe(:series), each(0..4)).solutions
+  for at, solution in solutions {
+    expect not solutions[..at].any(other => is_same_argument(other, solution))
+  }
+}
