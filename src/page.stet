@@ -8,9 +8,14 @@ pub const faint = "#6d675d"
 pub const accent = "#b5341f"
 pub const margin = 30
 
-// A page of the usual width prints at 190 mm, which fits both A4 and US Letter.
 pub const usual_width = 1000
-const millimeters_per_unit = 0.19
+
+// These are in millimeters, and fit inside the margins of both A4 and US Letter.
+const paper_width = 190.0
+const paper_height = 255.0
+
+// Below this many millimeters to a unit, the print would be too small to read.
+const smallest_scale = 0.14
 
 pub data Font { size: Int, is_bold: Bool = false, color: Text = ink }
 
@@ -47,9 +52,10 @@ pub fn Page.add_heading(edit self, words: Str) {
 
 pub fn Page.svg(self) -> Text {
   height = @top + margin
+  scale = print_scale(@width, height)
   file: Html = """
     <svg xmlns="http://www.w3.org/2000/svg" viewBox="0 0 {@width} {height}"
-      width="{millimeters(@width)}mm" height="{millimeters(height)}mm"
+      width="{(F64(@width) * scale).to_fixed(1)}mm" height="{(F64(height) * scale).to_fixed(1)}mm"
       font-family="Helvetica, Arial, Liberation Sans, sans-serif">
     <title>{@title}</title>
     <rect width="{@width}" height="{height}" fill="#ffffff"/>
@@ -59,7 +65,10 @@ pub fn Page.svg(self) -> Text {
   file.xml()
 }
 
-fn millimeters(units: Int) -> Text { (F64(units) * millimeters_per_unit).to_fixed(1) }
+// Returns millimeters to a unit. A page shrinks to fit the paper, for as long as it stays legible.
+fn print_scale(width: Int, height: Int) -> F64 {
+  max(smallest_scale, min(paper_width / F64(width), paper_height / F64(height)))
+}
 
 pub fn moved(x: Int, y: Int, picture: Html) -> Html {
   "<g transform='translate({x} {y})'>{picture}</g>\n"

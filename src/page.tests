@@ -1,0 +1,11 @@
+fn printed_size(height: Int) -> Text {
+  var sheet = Page("Test", 0)
+  sheet.top = height - margin
+  sheet.svg().lines()[1].trim()
+}
+
+expect printed_size(1000) == `width="190.0mm" height="190.0mm"`
+expect printed_size(1500) == `width="170.0mm" height="255.0mm"`
+expect printed_size(5000) == `width="140.0mm" height="700.0mm"`
+
+expect Page("<b> & co", 0).svg().contains(">&lt;b&gt; &amp; co</text>")
