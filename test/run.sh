@@ -1,7 +1,25 @@
 #!/bin/sh
-# Runs the built program, $PROGRAM, in an empty folder.
+# Runs the built program, $PROGRAM, in an empty folder, on the usual puzzle and on very large ones.
 set -eu
 
+expect_answers() {
+  for page in sheet key solved; do grep -q '</svg>' "hares-$1-$page.svg"; done
+  test "$(grep -c 'Settled by' "hares-$1-key.svg")" = "$2"
+}
+
 "$PROGRAM" --help | grep -q usage
+
 "$PROGRAM" --seed 1
-grep -q '</svg>' hares-1-sheet.svg
+expect_answers 1 6
+
+# The options that the key prints make the same puzzle again.
+options=$(sed -n "s/&#39;/'/g; s/&gt;/>/g; s/.*To make this puzzle again: \(.*\)<.text>.*/\1/p" hares-1-key.svg)
+eval "\"\$PROGRAM\" $options --out again"
+for page in sheet key solved; do cmp "hares-1-$page.svg" "again/hares-1-$page.svg"; done
+
+"$PROGRAM" --seed 2 --generations 100 --questions 50
+expect_answers 2 50
+
+# There's a letter for each of 52 versions.
+"$PROGRAM" --seed 3 --masks "$(seq -f 'shade %g#808080' -s , 52)"
+expect_answers 3 6
