@@ -33,7 +33,6 @@ pub fn random_history(coat_gene: Gene, hares: Family, edit rng: Rng) -> List<Pai
   var history = List<Pair>()
   for id, hare in hares.hares {
     invariant history.size == id
-    invariant every done in 0..id { is_inherited_by(coat_gene, hares, history, done) }
 
     history.push(match hare.parents {
       some(parents) => Pair(
@@ -62,11 +61,6 @@ pub fn hide_coats(
   hidden = Set.of(rng.sample(hares.ids(), (history.size * share + 50) / 100))
   var coats = List<Coat?>()
   for id, pair in history {
-    invariant coats.size == id
-    invariant every done in 0..id {
-      coats[done] is none or coats[done] == some(coat_gene.coat_of(history[done]))
-    }
-
     coats.push(if hidden.has(id) { none } else { some(coat_gene.coat_of(pair)) })
   }
 

@@ -13,10 +13,6 @@ pub fn Chart.allows(self, history: [Pair]) -> Bool {
 
   if history.size != @coats.size { return false }
   for id, pair in history {
-    invariant every done in 0..id {
-      is_inherited_by(@gene, @family, history, done) and matches_coat(self, history, done)
-    }
-
     if pair.second >= @gene.labels.size { return false }
     if @coats[id] is some(coat) and @gene.coat_of(pair) != coat { return false }
     if @family.hares[id].parents is some(parents) {

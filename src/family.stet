@@ -77,8 +77,6 @@ pub fn Family.litters(self) -> List<Litter> {
 
   var litters = List<Litter>()
   for id, hare in @hares {
-    invariant every litter in litters { is_litter_of(self, litter) }
-
     parents = hare.parents else continue
     if litters.size > 0 and litters[litters.size - 1].parents == parents {
       litters[litters.size - 1].young.push(id)

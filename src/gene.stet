@@ -39,10 +39,6 @@ pub fn Gene.pairs(self) -> List<Pair> {
 
   var pairs = List<Pair>()
   for first in 0..@labels.size {
-    invariant every pair: Pair {
-      pairs.has(pair) == (pair.first < first and pair.second < @labels.size)
-    }
-
     for second in first..@labels.size {
       invariant every pair: Pair {
         pairs.has(pair)

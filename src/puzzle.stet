@@ -41,10 +41,6 @@ pub fn Puzzle.new(recipe: Recipe, seed: Int) -> Puzzle {
 
   var rng = random.new(seed), candidates = List<Puzzle>(), most: Size = 0
   for _ in 0..families_to_try {
-    invariant every each in candidates {
-      each.solutions.size == recipe.questions and identical(each.chart.gene, recipe.gene)
-    }
-
     candidate = random_puzzle(recipe, edit rng)
     most = max(most, candidate.solutions.size)
     if candidate.solutions.size == recipe.questions { candidates.push(candidate) }

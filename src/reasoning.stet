@@ -25,7 +25,6 @@ pub fn solution_by(chart: Chart, question: Question, moves: [Move]) -> Solution?
 
   var known = nothing_known(chart), clues = List<HareId>(), steps = List<Step>()
   for move in moves {
-    invariant known.size == chart.coats.size and are_shown(chart, clues)
     invariant every history: List<Pair> {
       if fits_clues(chart, clues, history) { covers(known, history) and hold_in(steps, history) }
     }

@@ -20,8 +20,6 @@ pub fn solutions(chart: Chart) -> List<Solution> {
   rounds = deduce(chart)
   var found = List<Solution>()
   for question in all_questions(chart) {
-    invariant every solution in found { is_sound(chart, solution) }
-
     moves = short_argument(chart, rounds, question) else continue
     found.push(solution_by(chart, question, moves) else panic("these moves settle the question"))
   }

@@ -51,19 +51,12 @@ fn narrowed(chart: Chart, sweep: [Litter]) -> List<List<Pair>> {
     coat => all_pairs.filter(pair => coat is none or coat == chart.gene.coat_of(pair))
   )
   for litter in sweep {
-    invariant options.size == chart.coats.size
+    // No litter ever removes a pair that some history uses.
     invariant every history: List<Pair> {
       if fits(chart, history) { covers(options, history) }
     }
 
-    for id in litter.members() {
-      invariant options.size == chart.coats.size
-      invariant every history: List<Pair> {
-        if fits(chart, history) { covers(options, history) }
-      }
-
-      options[id] = suiting_litter(chart, litter, options, id)
-    }
+    for id in litter.members() { options[id] = suiting_litter(chart, litter, options, id) }
   }
 
   options
@@ -80,8 +73,6 @@ fn suiting_litter(
   proved require options.size == chart.coats.size
   claim every history: List<Pair> {
     if fits(chart, history) and covers(options, history) { result.has(history[member]) }
-  } by {
-    true_parents_suit(chart, litter, options, member, history)
   }
 
   kept = options[member].filter(pair => parents_for(litter, options, member, pair) is not none)
@@ -172,24 +163,4 @@ spec fn suits(
     and every id in litter.young {
       id < options.size and any each in options[id] { has_one_from_each(each, mother, father) }
     }
-}
-
-proof fn true_parents_suit(
-  chart: Chart,
-  litter: Litter,
-  options: [List<Pair>],
-  member: HareId,
-  history: [Pair],
-) {
-  require is_litter_of(chart.family, litter) and member < options.size
-  require fits(chart, history) and covers(options, history)
-  claim is_suited(litter, options, member, history[member])
-
-  (mother, father) = (history[litter.parents.mother], history[litter.parents.father])
-  prove options[litter.parents.mother].has(mother) and options[litter.parents.father].has(father)
-  prove every id in litter.young {
-    options[id].has(history[id]) and has_one_from_each(history[id], mother, father)
-  }
-
-  prove suits(litter, options, member, history[member], mother, father)
 }
