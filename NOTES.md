@@ -20,3 +20,20 @@
    really have.
 6. The sheet gives away no hidden coat and no answer.
 7. The same seed and options make the same sheet and key.
+
+## Other rules
+- A question asks for a hare's pair, for its hidden coat, or whether it has a copy of one version.
+- Each question is about a different hare, needs at least one relative's coat, and can be solved by
+  handing clues between parents and young a few times. Those with the fewest steps come first.
+- A solution has no idle step, but it isn't always the shortest one, or the only one.
+- The family starts with one couple. Two hares of each later generation, except the last, take a mate.
+  A litter has two to four young.
+- The puzzle is the best of up to 40 families, so its litters aren't a fair sample for counting ratios.
+  If none of 400 families has enough questions, nothing is saved.
+- A version that nothing masks gets a capital letter, and any other a small one: the first letter of
+  its name that's free. Letters are A to Z and a to z, so a gene has at most 52 versions.
+- A version's name is made of letters, digits, spaces and hyphens, and its case is ignored.
+- Saving a seed again in the same folder replaces its three pages. If that fails partway, the sheet may
+  be missing.
+- A page shrinks to fit A4 or US Letter for as long as it stays legible. After that it's larger than
+  the paper.
