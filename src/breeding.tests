@@ -17,6 +17,29 @@ test "a family has the generations asked for, and its history fits its chart" (
   expect (100 * shown.coats.count(coat => coat is none) - share * history.size).abs() <= 50
 }
 
+// Returns the hare and all those that it descends from.
+fn lineage(hares: Family, id: Size) -> List<Size> {
+  parents = hares.hares[id].parents else return [id]
+  lineage(hares, parents.mother) + lineage(hares, parents.father) + [id]
+}
+
+test "two hares of a generation have litters of two to four, and never by a relative" (
+  seed: Int,
+  generations: FewGenerations,
+) {
+  var rng = random.new(seed)
+  hares = random_family(generations, edit rng)
+  var litters_born = List.filled(generations, 0)
+  for litter in hares.litters() {
+    mothers_side = Set.of(lineage(hares, litter.parents.mother))
+    expect not lineage(hares, litter.parents.father).any(id => mothers_side.has(id))
+    expect 2 <= litter.young.size <= 4
+    litters_born[hares.hares[litter.young[0]].generation] += 1
+  }
+
+  expect litters_born[..2] == [0, 1] and litters_born[2..].all(count => count == 2)
+}
+
 test "two carriers have young in Mendel's proportions" {
   var rng = random.new(1), hares = Family(:doe), counts = [0, 0, 0]
   hares.add_litter(0, List.filled(40, Sex.buck))

@@ -15,12 +15,43 @@ pub data Hare { sex: Sex, generation: Size, parents: Couple? }
 
 pub data Litter { parents: Couple, young: List<HareId> }
 
-// A family only grows by `add_litter`, which brings in a new mate each time. So it's a tree, with
-// no matings between relatives, and the solver and the layout both rely on that.
+// A family is a tree, in which relatives never mate. The solver and the layout both rely on that.
 pub type Family { pub readonly hares: List<Hare> }
-  // Parents are listed before their young.
+  // It starts with its founder.
+  claim @hares.size > 0 and @hares[0].generation == 0
+
+  // A mother is a doe and a father is a buck, and both are listed before their young.
   claim every id, hare in @hares {
-    if hare.parents is some(couple) { couple.mother < id and couple.father < id }
+    if hare.parents is some(couple) {
+      couple.mother < id
+        and couple.father < id
+        and is_parent(@hares[couple.mother], :doe, hare)
+        and is_parent(@hares[couple.father], :buck, hare)
+    }
+  }
+
+  // One of each couple comes from outside the family, and is listed just before their young.
+  claim every id, hare in @hares {
+    if hare.parents is some(couple) {
+      @hares[newcomer(couple)].parents is none
+        and every sibling in newcomer(couple) + 1..id { @hares[sibling].parents == hare.parents }
+    }
+  }
+
+  // A hare only comes from outside to be a mate, so the family is in one piece.
+  claim every id in 1..@hares.size {
+    if @hares[id].parents is none {
+      @hares.get(id + 1)?.parents is some(couple) and newcomer(couple) == id
+    }
+  }
+
+  // No hare has two mates.
+  claim every one in @hares {
+    every other in @hares {
+      if one.parents is some(couple) and other.parents is some(others) {
+        (couple.mother == others.mother) == (couple.father == others.father)
+      }
+    }
   }
 
 const doe_names: List<Text> = """
@@ -73,10 +104,14 @@ pub fn Family.add_litter(edit self, parent: HareId, young: [Sex]) {
 
 // A litter comes after the one that its parent was born in.
 pub fn Family.litters(self) -> List<Litter> {
-  claim every litter in result { is_litter_of(self, litter) }
+  claim are_litters_of(self, result) and reach(result) == @hares.size
 
   var litters = List<Litter>()
   for id, hare in @hares {
+    invariant are_litters_of(self, litters)
+    invariant reach(litters)
+      == if id > 1 and @hares[id - 1].parents is none { id - 1 } else { max(id, 1) }
+
     parents = hare.parents else continue
     if litters.size > 0 and litters[litters.size - 1].parents == parents {
       litters[litters.size - 1].young.push(id)
@@ -96,10 +131,39 @@ pub fn Family.name(self, id: HareId) -> Text {
   if id < names.size { name } else { "{name} {id / names.size + 1}" }
 }
 
+spec fn is_parent(parent: Hare, sex: Sex, young: Hare) -> Bool {
+  parent.sex == sex and parent.generation + 1 == young.generation
+}
+
+// The parent that joins the couple's litter to the hares that are listed before it.
+pub spec fn link(couple: Couple) -> Int { min(couple.mother, couple.father) }
+
+// The parent that came from outside the family.
+pub spec fn newcomer(couple: Couple) -> Int { max(couple.mother, couple.father) }
+
+// The position after the litter's last young.
+pub spec fn end_of(litter: Litter) -> Int { newcomer(litter.parents) + 1 + litter.young.size }
+
+// How many hares these litters account for, with the founder.
+pub spec fn reach(litters: [Litter]) -> Int {
+  if litters.size == 0 { 1 } else { end_of(litters[litters.size - 1]) }
+}
+
+// They're the family's first litters, in order. Each shares only its link with those before it.
+pub spec fn are_litters_of(family: Family, litters: [Litter]) -> Bool {
+  every at, litter in litters {
+    is_litter_of(family, litter)
+      and newcomer(litter.parents) == reach(litters[..at])
+      and every earlier in 0..at { end_of(litters[earlier]) <= newcomer(litter.parents) }
+  }
+}
+
 pub spec fn is_litter_of(family: Family, litter: Litter) -> Bool {
-  litter.parents.mother < family.hares.size
-    and litter.parents.father < family.hares.size
-    and every id in litter.young {
-      id < family.hares.size and family.hares[id].parents == some(litter.parents)
+  link(litter.parents) < newcomer(litter.parents)
+    and end_of(litter) <= family.hares.size
+    and family.hares[newcomer(litter.parents)].parents is none
+    and litter.young.size > 0
+    and every at, id in litter.young {
+      id == newcomer(litter.parents) + 1 + at and family.hares[id].parents == some(litter.parents)
     }
 }
