@@ -8,6 +8,7 @@ import ./gene { Coat, Gene, Pair, gives_coat, has_one_from_each }
 pub data Chart { gene: Gene, family: Family, coats: List<Coat?> }
   where coats.size == family.hares.size
 
+// This lets tests try out `fits`, on which the other claims rest.
 pub fn Chart.allows(self, history: [Pair]) -> Bool {
   claim result == fits(self, history)
 

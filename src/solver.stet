@@ -1,7 +1,11 @@
 // Works out everything that a chart implies.
-import ./chart { Chart, fits }
-import ./family { HareId, Litter, is_litter_of }
-import ./gene { Pair, has_one_from_each }
+part proofs/solver
+
+import ./chart { Chart, fits, is_inherited_by, matches_coat }
+import ./family {
+  Family, HareId, Litter, are_litters_of, end_of, is_litter_of, link, newcomer, reach,
+}
+import ./gene { Pair, gives_coat, has_one_from_each }
 
 // Returns, for each hare, exactly the pairs that it has in some history that fits the chart.
 pub fn possible_pairs(chart: Chart) -> List<List<Pair>> {
@@ -17,49 +21,65 @@ pub fn possible_pairs(chart: Chart) -> List<List<Pair>> {
     every pair in pairs { is_possible(chart, id, pair) }
   }
 
+  all_pairs = chart.gene.pairs()
+  var options = chart.coats.map(
+    coat => all_pairs.filter(pair => coat is none or coat == chart.gene.coat_of(pair))
+  )
+
   // The litters form a tree, so a sweep up it and back down carries every clue to every hare.
   litters = chart.family.litters()
-  sweep = litters.reversed() + litters
-  options = narrowed(chart, sweep)
-  for id, pairs in options {
-    invariant every done in 0..id {
-      every pair in options[done] { is_possible(chart, done, pair) }
+  for at, litter in reverse litters {
+    // Whichever option a finished litter's link has, the rest of that litter can go with it.
+    invariant every done in at..litters.size { suits_link(litters[done], options) }
+
+    spec before = options
+    narrow(chart, litter, edit options)
+    prove every done in at + 1..litters.size { suits_link(litters[done], options) } by {
+      link_stays_suited(chart.family, litters[done], before, options)
+    }
+  }
+
+  for at, litter in litters {
+    // On the way down, that becomes true of every member.
+    invariant every done in 0..at { suits_all(litters[done], options) }
+    invariant every later in at..litters.size { suits_link(litters[later], options) }
+
+    spec before = options
+    narrow(chart, litter, edit options)
+    prove every done in 0..at { suits_all(litters[done], options) } by {
+      all_stay_suited(chart.family, litters[done], before, options)
     }
 
-    for at, pair in pairs {
-      invariant every done in pairs[..at] { is_possible(chart, id, done) }
-
-      example = example_history(sweep, options, id, pair)
-      if not chart.allows(example) or example[id] != pair {
-        panic("a pair was left with no history")
-      }
+    prove every later in at + 1..litters.size { suits_link(litters[later], options) } by {
+      link_stays_suited(chart.family, litters[later], before, options)
     }
+  }
+
+  prove every id, pairs in options {
+    every pair in pairs { is_possible(chart, id, pair) }
+  } by {
+    options_are_possible(chart, litters, options, id)
   }
 
   options
 }
 
-fn narrowed(chart: Chart, sweep: [Litter]) -> List<List<Pair>> {
-  proved require every litter in sweep { is_litter_of(chart.family, litter) }
-  claim result.size == chart.coats.size
-  claim every history: List<Pair> {
-    if fits(chart, history) { covers(result, history) }
+// Leaves each member of the litter with just the options that the rest of it allows.
+fn narrow(chart: Chart, litter: Litter, edit options: [List<Pair>]) {
+  proved require is_litter_of(chart.family, litter) and is_sound_for(chart, options)
+  claim is_sound_for(chart, options) and suits_all(litter, options)
+  claim is_narrowed_by(litter, old options, options)
+
+  members = litter.members()
+  proof members_are_listed(chart.family, litter)
+  for at, member in members {
+    invariant is_sound_for(chart, options) and is_narrowed_by(litter, old options, options)
+    invariant every done in 0..at { suits_member(litter, options, members[done]) }
+
+    spec before = options
+    options[member] = suiting_litter(chart, litter, options, member)
+    proof narrowing_loses_nothing(chart.family, litter, before, options, member)
   }
-
-  all_pairs = chart.gene.pairs()
-  var options = chart.coats.map(
-    coat => all_pairs.filter(pair => coat is none or coat == chart.gene.coat_of(pair))
-  )
-  for litter in sweep {
-    // No litter ever removes a pair that some history uses.
-    invariant every history: List<Pair> {
-      if fits(chart, history) { covers(options, history) }
-    }
-
-    for id in litter.members() { options[id] = suiting_litter(chart, litter, options, id) }
-  }
-
-  options
 }
 
 // Returns those of the member's options that the rest of the litter allows.
@@ -71,24 +91,27 @@ fn suiting_litter(
 ) -> List<Pair> {
   proved require is_litter_of(chart.family, litter) and member < options.size
   proved require options.size == chart.coats.size
+  claim every pair in result {
+    options[member].has(pair) and is_suited(litter, options, member, pair)
+  }
+
+  claim every pair in options[member] {
+    if is_suited(litter, options, member, pair) { result.has(pair) }
+  }
+
   claim every history: List<Pair> {
     if fits(chart, history) and covers(options, history) { result.has(history[member]) }
   }
 
-  kept = options[member].filter(pair => parents_for(litter, options, member, pair) is not none)
-  prove every pair in options[member] {
-    if is_suited(litter, options, member, pair) { kept.has(pair) }
-  }
-
-  kept
+  options[member].filter(pair => has_parents_for(litter, options, member, pair))
 }
 
-// Returns pairs for the mother and the father that could give the whole litter, if `member` has
+// Looks for pairs for the mother and the father that could give the whole litter, if `member` has
 // `pair`. Looking at one young hare at a time would miss what they only imply together.
-fn parents_for(litter: Litter, options: [List<Pair>], member: HareId, pair: Pair) -> (Pair, Pair)? {
+fn has_parents_for(litter: Litter, options: [List<Pair>], member: HareId, pair: Pair) -> Bool {
   proved require litter.parents.mother < options.size and litter.parents.father < options.size
   proved require every id in litter.young { id < options.size }
-  claim if is_suited(litter, options, member, pair) { result is not none }
+  claim result == is_suited(litter, options, member, pair)
 
   is_young = litter.young.has(member)
   for mother in options[litter.parents.mother] {
@@ -97,37 +120,12 @@ fn parents_for(litter: Litter, options: [List<Pair>], member: HareId, pair: Pair
       if member == litter.parents.father and father != pair { continue }
       if is_young and not pair.can_come_from(mother, father) { continue }
       if litter.young.all(id => options[id].any(each => each.can_come_from(mother, father))) {
-        return (mother, father)
+        return true
       }
     }
   }
 
-  none
-}
-
-// Builds a history in which `start` has `pair`, by spreading out from it a litter at a time.
-fn example_history(
-  sweep: [Litter],
-  options: [List<Pair>],
-  start: HareId,
-  pair: Pair,
-) -> List<Pair> {
-  var history = List<Pair?>.filled(options.size, none)
-  history[start] = pair
-  for litter in sweep {
-    [member] = litter.members().filter(id => history[id] is not none) else continue
-    known = history[member] else panic("it was just found to have a pair")
-    (mother, father) = parents_for(litter, options, member, known)
-      else panic("each pair that's left suits the hare's litters")
-    history[litter.parents.mother] = mother
-    history[litter.parents.father] = father
-    for id in litter.young {
-      if id == member { continue }
-      history[id] = options[id].first_where(each => each.can_come_from(mother, father))
-    }
-  }
-
-  history.map(each => each else panic("the sweep reaches every hare"))
+  false
 }
 
 // Each hare's pair in the history is among its options.
@@ -137,30 +135,4 @@ pub spec fn covers(options: [List<Pair>], history: [Pair]) -> Bool {
 
 pub spec fn is_possible(chart: Chart, id: Int, pair: Pair) -> Bool {
   any history: List<Pair> { fits(chart, history) and history.get(id) == some(pair) }
-}
-
-spec fn is_suited(litter: Litter, options: [List<Pair>], member: HareId, pair: Pair) -> Bool {
-  litter.parents.mother < options.size
-    and litter.parents.father < options.size
-    and any mother in options[litter.parents.mother] {
-      any father in options[litter.parents.father] {
-        suits(litter, options, member, pair, mother, father)
-      }
-    }
-}
-
-spec fn suits(
-  litter: Litter,
-  options: [List<Pair>],
-  member: HareId,
-  pair: Pair,
-  mother: Pair,
-  father: Pair,
-) -> Bool {
-  (member != litter.parents.mother or mother == pair)
-    and (member != litter.parents.father or father == pair)
-    and (not litter.young.has(member) or has_one_from_each(pair, mother, father))
-    and every id in litter.young {
-      id < options.size and any each in options[id] { has_one_from_each(each, mother, father) }
-    }
 }
