@@ -33,6 +33,8 @@
 - A version that nothing masks gets a capital letter, and any other a small one: the first letter of
   its name that's free. Letters are A to Z and a to z, so a gene has at most 52 versions.
 - A version's name is made of letters, digits, spaces and hyphens, and its case is ignored.
+- Rules are refused if two coats would have the same name, as in "black, tan, black and tan#553311",
+  or if a version is called "hidden".
 - Saving a seed again in the same folder replaces its three pages. If that fails partway, the sheet may
   be missing.
 - A page shrinks to fit A4 or US Letter for as long as it stays legible. After that it's larger than

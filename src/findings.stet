@@ -49,9 +49,7 @@ fn hidden_coats(shown: Chart, options: [List<Pair>]) -> List<Text> {
   for id, coat in shown.coats {
     if coat is not none { continue }
     coats = Set.of(options[id].map(pair => shown.gene.coat_of(pair))).into_list()
-
-    // Hyphens keep "black and white" in one piece in a list.
-    names = coats.map(each => shown.gene.coat_text(each).replace(" and ", "-and-"))
+    names = coats.map(each => shown.gene.hyphenated_coat_text(each))
     words = "{if names.size == 1 { "must" } else { "could" }} be {listed(names, "or")}"
     hares_by_coats.get_or_insert(words, []).push(id)
   }

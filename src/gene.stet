@@ -15,6 +15,9 @@ pub type Coat = plain(Version) | patched(Pair)
 // masks its second, so two versions can't mask each other.
 pub data Gene { labels: List<Label>, masking: Set<Pair> } where labels.size >= 2
 
+// What the chart calls a coat that it doesn't show.
+pub const hidden_coat_text = "hidden"
+
 pub fn Pair.new(one: Version, other: Version) -> Pair {
   Pair { first: min(one, other), second: max(one, other) }
 }
@@ -70,6 +73,11 @@ pub fn Gene.coat_text(self, coat: Coat) -> Text {
     :plain(version) => @labels[version].name
     :patched(pair) => "{@labels[pair.first].name} and {@labels[pair.second].name}"
   }
+}
+
+// As in "black-and-white", which stays in one piece in a list.
+pub fn Gene.hyphenated_coat_text(self, coat: Coat) -> Text {
+  @coat_text(coat).replace(" and ", "-and-")
 }
 
 // The rule of inheritance: the young hare's pair is made of one of its mother's two copies and one

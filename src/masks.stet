@@ -1,7 +1,7 @@
 // Reads the teacher's masking rules, such as "black > brown > cream, white > cream", into a Gene.
 import unicode
 import ./colors
-import ./gene { Gene, Label, Pair }
+import ./gene { Gene, Label, Pair, hidden_coat_text }
 
 pub type Mistake =
   | no_name
@@ -12,6 +12,7 @@ pub type Mistake =
   | two_letters(Text)
   | two_colors(Text)
   | shared_letter(Char)
+  | shared_name(Text)
   | masks_itself(Text)
   | too_few_versions
   | out_of_letters
@@ -26,6 +27,7 @@ pub fn Mistake.message(self) -> Text {
     :two_letters(name) => "{name} has two different letters"
     :two_colors(name) => "{name} has two different colors"
     :shared_letter(letter) => "two versions have the letter {letter}"
+    :shared_name(name) => "\"{name}\" would mean two things on the chart, so rename a version"
     :masks_itself(name) => "the rules go in a circle, so {name} would mask itself"
     :too_few_versions => "a gene needs at least two versions, as in \"black > white\""
     :out_of_letters => "there are more versions than letters to write them with"
@@ -66,7 +68,19 @@ pub fn parse(rules: Str) -> Gene {
     }
   }
 
-  Gene { labels, masking }
+  parsed = Gene { labels, masking }
+  check_coat_names(parsed)
+  parsed
+}
+
+// A student can't tell a version called "black and tan" from patches of black and of tan.
+fn check_coat_names(parsed: Gene) {
+  var taken = Set.of([Text(hidden_coat_text)])
+  for coat in Set.of(parsed.pairs().map(pair => parsed.coat_of(pair))) {
+    if not taken.add(parsed.hyphenated_coat_text(coat)) {
+      fail Mistake.shared_name(parsed.coat_text(coat))
+    }
+  }
 }
 
 // Reads [LETTER=]NAME[#RRGGBB].

@@ -40,6 +40,16 @@ test "mistakes are refused" {
   expect parse("black > white > red, red > black") fails :masks_itself("black")
 }
 
+test "no two coats can have the same name" {
+  expect parse("black, tan, black and tan#553311") fails :shared_name("black and tan")
+  expect parse("black, tan, black-and-tan#553311") fails :shared_name("black-and-tan")
+  expect parse("hidden#333333 > white") fails :shared_name("hidden")
+
+  // With no patches of black and tan, the name is free.
+  expect coats("T=black and tan#553311 > black > tan")
+    == "TT black and tan, Tb black and tan, Tt black and tan, bb black, bt black, tt tan"
+}
+
 test "every letter can be used, but no more" {
   names = List.filled_by(53, n => "shade {n}#808080")
   expect Set.of(parse(names[..52].join(">")).labels.map(label => label.letter)).size == 52

@@ -2,6 +2,7 @@
 import markup
 import ./chart { Chart }
 import ./family { HareId, Litter }
+import ./gene { hidden_coat_text }
 import ./layout
 import ./page { Font, Page, accent, faint, moved, small_font }
 import ./portrait { radius }
@@ -91,7 +92,7 @@ fn labeled_hare(shown: Chart, id: HareId, question: Size?) -> Html {
 
 // The coat is written out too, so that the chart survives a black-and-white copier.
 fn caption(shown: Chart, id: HareId) -> List<Text> {
-  coat = shown.coats[id] else return ["hidden"]
+  coat = shown.coats[id] else return [hidden_coat_text]
   match coat {
     :plain(version) => [shown.gene.labels[version].name]
     :patched(pair) => [
