@@ -7,35 +7,73 @@ import re
 import subprocess
 import xml.etree.ElementTree as ElementTree
 
-SVG = "{http://www.w3.org/2000/svg}"
-FUR = {"black": "#2b2b30", "brown": "#93603a", "cream": "#f6e7bf", "white": "#ffffff"}
+import genes
 
-# For each set of rules, the coat that each pair should give.
-GENES = {
-    "black > white": {"BB": "black", "Bw": "black", "ww": "white"},
-    "black, white": {"BB": "black", "BW": "black and white", "WW": "white"},
-    "black > brown > cream": {
-        "BB": "black", "Bb": "black", "Bc": "black", "bb": "brown", "bc": "brown", "cc": "cream",
-    },
-    "black > cream, white > cream": {
-        "BB": "black", "BW": "black and white", "Bc": "black",
-        "WW": "white", "Wc": "white", "cc": "cream",
-    },
-}
+SVG = "{http://www.w3.org/2000/svg}"
 
 
 def texts(element):
     return [text.text for text in element.iter(SVG + "text")]
 
 
+def prose(element):
+    return " ".join(texts(element))
+
+
 def items(words):
     return re.split(", | and | or ", words)
+
+
+def capitalized(words):
+    return words[0].upper() + words[1:]
+
+
+def fur_colors(drawing):
+    """The color of a drawn hare, and then that of any patches."""
+    return list(dict.fromkeys(part.get("fill") for part in drawing.findall(SVG + "g")))
+
+
+def read_sentences(words, gene):
+    """Checks that the sentences give the teacher's rules, and returns each version's letter."""
+    count, versions, masking, patches = re.fullmatch(
+        r"The gene has (\d+) versions \(alleles\): ([^.]+)\.(.*?)"
+        r"( When neither of a hare's two versions masks the other, both show as patches\.)?",
+        words).groups()
+    letters = dict(re.fullmatch(r"(.+) \((\w)\)", each).groups() for each in items(versions))
+    assert letters.keys() == gene.fur.keys() and len(set(letters.values())) == int(count) == len(letters)
+    for name, letter in letters.items():
+        is_masked = any(masked == name for _, masked in gene.masking)
+        assert letter == gene.letters[name] if name in gene.letters else letter.islower() == is_masked
+
+    said = []
+    for sentence in masking.split(".")[:-1]:
+        masker, masked = sentence.strip().split(" masks ")
+        said += [(masker.lower(), each) for each in items(masked)]
+    assert sorted(said) == sorted(gene.masking), words
+    assert bool(patches) == any(
+        len(gene.showing(*pair)) == 2 for pair in itertools.combinations(letters, 2)), words
+    return letters
+
+
+def read_legend(legend, gene, letters):
+    """Checks that each pair is listed once, under the right coat, and returns each pair's coat."""
+    names = {letter: name for name, letter in letters.items()}
+    coat_of = {}
+    for drawing, coat, pairs in zip(legend[::3], legend[1::3], legend[2::3], strict=True):
+        assert coat.text not in coat_of.values()
+        assert fur_colors(drawing) == [gene.fur[name] for name in items(coat.text)], coat.text
+        for pair in items(pairs.text):
+            assert pair not in coat_of and pair[::-1] not in coat_of
+            assert sorted(items(coat.text)) == sorted(gene.showing(*map(names.get, pair))), pair
+            coat_of[pair] = coat.text
+    assert len(coat_of) == len(letters) * (len(letters) + 1) // 2
+    return coat_of
 
 
 class Chart:
     """The hares on a page, with the family taken from the lines that join them."""
 
-    def __init__(self, page, coat_of):
+    def __init__(self, page, gene, coat_of):
         self.coat_of, self.coats, self.litters, self.badges, self.sexes = coat_of, {}, {}, {}, {}
         self.names = {}  # by position
         bushes = set()
@@ -52,8 +90,8 @@ class Chart:
                 bushes.add(ElementTree.tostring(group[1]))
             else:
                 self.coats[name] = " ".join(caption)
-                fills = {part.get("fill") for part in group[1].findall(SVG + "g")}
-                assert fills == {FUR[color] for color in items(self.coats[name])}, name
+                assert self.coats[name] in coat_of.values()
+                assert fur_colors(group[1]) == [gene.fur[each] for each in items(self.coats[name])], name
             for badge in group.findall(SVG + "g")[1:]:
                 self.badges[int(texts(badge)[0])] = name
         assert len(bushes) <= 1, "hidden hares differ, which could give their coats away"
@@ -65,34 +103,47 @@ class Chart:
                 stems = re.findall(r"M(\d+) \d+V(\d+)", path.get("d"))[1:]
                 self.litters[parents] = [self.names[stem] for stem in stems]
 
+    @functools.cache
+    def young_of(self, one, other):
+        """The pairs that have one letter from each of these."""
+        made = {a + b for a in one for b in other}
+        return {pair for pair in self.coat_of if pair in made or pair[::-1] in made}
+
     def possible(self, hare, clues):
         """The hare's pairs in the histories that give the coats of `clues`."""
-        return {pair for pair in self.coat_of if self.has_history(hare, pair, clues)}
+        founder, clues = next(iter(self.litters))[0], frozenset(clues)
+        return {pair for pair in self.coat_of if self.workable(founder, (hare, pair), clues)}
 
-    def has_history(self, pinned, pinned_pair, clues):
-        def suits(name, pair):
-            return (name != pinned or pair == pinned_pair) and (
-                name not in clues or self.coat_of[pair] == self.coats[name])
+    @functools.cache
+    def workable(self, name, pin, clues):
+        """The hare's pairs that its mate and descendants can go with. `pin` fixes one hare's pair."""
+        def own_pairs(hare):
+            pairs = [pin[1]] if pin and pin[0] == hare else self.coat_of
+            return frozenset(
+                pair for pair in pairs if hare not in clues or self.coat_of[pair] == self.coats[hare])
 
-        def young_of(one, other):
-            made = {a + b for a in one for b in other}
-            return [pair for pair in self.coat_of if pair in made or pair[::-1] in made]
+        if not (couple := self.couple_of(name)):
+            return own_pairs(name)
 
-        @functools.cache
-        def works(name, pair):
-            if not suits(name, pair):
-                return False
-            for parents, young in self.litters.items():
-                if name in parents:
-                    mate = parents[1 - parents.index(name)]
-                    return any(
-                        suits(mate, other) and all(
-                            any(works(each, own) for own in young_of(pair, other)) for each in young)
-                        for other in self.coat_of)
-            return True
+        # Leaving the pin out of a branch that it isn't in lets that branch's answer be used again.
+        litter = frozenset(
+            self.workable(each, pin if pin and pin[0] in self.branch(each) else None, clues)
+            for each in self.litters[couple])
+        return own_pairs(name) & self.parents_for(litter, own_pairs(couple[1 - couple.index(name)]))
 
-        founder = next(iter(self.litters))[0]
-        return any(works(founder, pair) for pair in self.coat_of)
+    @functools.cache
+    def parents_for(self, litter, mates):
+        """The pairs that, with one of `mates`, could give each young hare one of its pairs."""
+        return {pair for pair in self.coat_of
+                if any(all(self.young_of(pair, mate) & young for young in litter) for mate in mates)}
+
+    def couple_of(self, name):
+        return next((couple for couple in self.litters if name in couple), ())
+
+    @functools.cache
+    def branch(self, name):
+        couple = self.couple_of(name)
+        return {name, *couple}.union(*map(self.branch, self.litters.get(couple, [])))
 
     def answer(self, question, clues):
         name = next(word for word in re.findall(r"[A-Z]\w+(?: \d+)?", question) if word in self.sexes)
@@ -101,7 +152,7 @@ class Chart:
             return name, pairs
         if question.endswith("hidden coat?"):
             assert name not in self.coats
-            return name, {self.coat_of[pair].capitalize() for pair in pairs}
+            return name, {capitalized(self.coat_of[pair]) for pair in pairs}
         return name, {"Yes" if question[-3] in pair else "No" for pair in pairs}
 
 
@@ -117,10 +168,10 @@ def check_key(chart, questions, key):
         assert chart.answer(question, clues)[1] == {answer}, question
 
         name = r"([A-Z]\w+(?: \d+)?)"
-        coats = re.findall(name + r" is ([a-z ]+), so s?he is ([^.]+)\.", steps)
+        coats = re.findall(name + r" is ([^.,]+), so s?he (?:is |has a copy of )([^.]+)\.", steps)
         assert sorted((hare, coat) for hare, coat, _ in coats) == sorted(
             (clue, chart.coats[clue]) for clue in clues), steps
-        said = [(hare, pairs) for hare, _, pairs in coats]
+        said = re.findall(name + r" is [^.,]+, so s?he is ([^.]+)\.", steps)
         said += re.findall("So " + name + r" is ([^.]+)\.", steps)
         said += [each[::-1] for each in re.findall("That leaves ([^.]+) for " + name, steps)]
         for hare, pairs in said:
@@ -142,23 +193,33 @@ def check_solved(chart, page):
         assert all(note[0] in pair + "?" for pair in pairs) and ("?" in note) == (len(pairs) > 1)
 
 
-def check(rules, seed, options):
+def check(gene, seed, options):
+    print(gene.rules, seed, options)
     subprocess.run(
-        [os.environ["PROGRAM"], "--masks", rules, "--seed", str(seed), *options.split()],
+        [os.environ["PROGRAM"], "--masks", gene.rules, "--seed", str(seed), *options.split()],
         check=True, stdout=subprocess.DEVNULL)
     sheet, key, solved = (
         ElementTree.parse(f"hares-{seed}-{page}.svg").getroot() for page in ("sheet", "key", "solved"))
-    chart = Chart(sheet, GENES[rules])
-    questions = re.findall(r"(?:Which|What|Does) [^?]+\?", " ".join(texts(sheet)))
+    _, introduction, legend, *_ = sheet.findall(SVG + "g")
+    sentences = prose(introduction).removeprefix(
+        "Every hare has two copies of the coat gene, one from its mother and one from its father. ")
+    letters = read_sentences(sentences, gene)
+    coat_of = read_legend(legend, gene, letters)
+    chart = Chart(sheet, gene, coat_of)
+    questions = re.findall(r"(?:Which|What|Does) [^?]+\?", prose(sheet))
     assert len(questions) == len(chart.badges) > 0
-    check_key(chart, questions, " ".join(texts(key)))
 
-    solved_chart = Chart(solved, GENES[rules])
+    assert prose(key.find(SVG + "g")) == sentences
+    check_key(chart, questions, prose(key))
+
+    assert read_legend(solved.find(SVG + "g"), gene, letters) == coat_of
+    solved_chart = Chart(solved, gene, coat_of)
     assert (solved_chart.coats, solved_chart.litters) == (chart.coats, chart.litters)
     check_solved(solved_chart, solved)
 
 
 SETTINGS = ["", "--generations 3 --questions 3 --hide 50", "--generations 6 --questions 10"]
-for rules, seed, options in itertools.product(GENES, range(8), SETTINGS):
-    print(rules, seed, options)
-    check(rules, seed, options)
+for rules, seed, options in itertools.product(genes.WRITTEN, range(8), SETTINGS):
+    check(genes.Gene(rules), seed, options)
+for seed in range(30):
+    check(genes.invented(seed), seed, SETTINGS[seed % 3])
