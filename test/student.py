@@ -8,29 +8,8 @@ import subprocess
 import xml.etree.ElementTree as ElementTree
 
 import genes
-
-SVG = "{http://www.w3.org/2000/svg}"
-
-
-def texts(element):
-    return [text.text for text in element.iter(SVG + "text")]
-
-
-def prose(element):
-    return " ".join(texts(element))
-
-
-def items(words):
-    return re.split(", | and | or ", words)
-
-
-def capitalized(words):
-    return words[0].upper() + words[1:]
-
-
-def fur_colors(drawing):
-    """The color of a drawn hare, and then that of any patches."""
-    return list(dict.fromkeys(part.get("fill") for part in drawing.findall(SVG + "g")))
+import reasons
+from reading import SVG, capitalized, fur_colors, items, prose, texts
 
 
 def read_sentences(words, gene):
@@ -145,40 +124,41 @@ class Chart:
         couple = self.couple_of(name)
         return {name, *couple}.union(*map(self.branch, self.litters.get(couple, [])))
 
-    def answer(self, question, clues):
-        name = next(word for word in re.findall(r"[A-Z]\w+(?: \d+)?", question) if word in self.sexes)
-        pairs = self.possible(name, clues)
+    def answers(self, question, pairs):
+        """The answers that these pairs give."""
         if question.startswith("Which pair"):
-            return name, pairs
+            return pairs
         if question.endswith("hidden coat?"):
-            assert name not in self.coats
-            return name, {capitalized(self.coat_of[pair]) for pair in pairs}
-        return name, {"Yes" if question[-3] in pair else "No" for pair in pairs}
+            return {capitalized(self.coat_of[pair]) for pair in pairs}
+        return {"Yes" if question[-3] in pair else "No" for pair in pairs}
 
 
-def check_key(chart, questions, key):
-    entries = re.findall(
-        r"((?:Which|What|Does) [^?]+\?) ([^.]+)\. Settled by the coats? of ([^.]+)\. (.*?)"
-        r"(?=Which |What |Does |To make)", key)
-    assert [entry[0] for entry in entries] == questions
-    for number, (question, answer, clues, steps) in enumerate(entries, 1):
-        clues = items(clues)
-        assert all(clue in chart.coats for clue in clues)
-        assert chart.answer(question, chart.coats) == (chart.badges[number], {answer}), question
-        assert chart.answer(question, clues)[1] == {answer}, question
+def check_question(chart, letters, hare, question):
+    """The question is about the hare that has its number, and that hare's own coat doesn't answer it."""
+    assert question in [
+        f"Which pair of versions does {hare} have?",
+        f"What is {hare}'s hidden coat?",
+        *(f"Does {hare} have a copy of {name} ({letter})?" for name, letter in letters.items())]
+    assert len(chart.answers(question, chart.possible(hare, {hare} & chart.coats.keys()))) > 1, question
 
-        name = r"([A-Z]\w+(?: \d+)?)"
-        coats = re.findall(name + r" is ([^.,]+), so s?he (?:is |has a copy of )([^.]+)\.", steps)
-        assert sorted((hare, coat) for hare, coat, _ in coats) == sorted(
-            (clue, chart.coats[clue]) for clue in clues), steps
-        said = re.findall(name + r" is [^.,]+, so s?he is ([^.]+)\.", steps)
-        said += re.findall("So " + name + r" is ([^.]+)\.", steps)
-        said += [each[::-1] for each in re.findall("That leaves ([^.]+) for " + name, steps)]
-        for hare, pairs in said:
-            assert chart.possible(hare, clues) <= set(items(pairs)), steps
-        for young, role, parent in re.findall(name + "'s (mother|father), " + name, steps):
-            assert chart.sexes[parent] == role
-            assert any(parent in couple and young in litter for couple, litter in chart.litters.items())
+
+def check_entry(chart, number, question, entry):
+    badge, heading, verdict, *paragraphs, _ = entry
+    assert (prose(badge), prose(heading)) == (str(number), question)
+    hare = chart.badges[number]
+    answer, clues = re.fullmatch(r"([^.]+)\. Settled by the coats? of ([^.]+)\.", prose(verdict)).groups()
+    clues = items(clues)
+    assert all(clue in chart.coats for clue in clues)
+    for seen in chart.coats, clues:
+        assert chart.answers(question, chart.possible(hare, seen)) == {answer}, question
+
+    reader = reasons.Reader(chart)
+    conclusion = reader.follow(" ".join(map(prose, paragraphs)))
+    reader.check_conclusion(conclusion, hare, question, answer)
+    assert sorted(reader.clues) == sorted(clues), question
+    assert chart.answers(question, reader.known[hare]) == {answer}, question
+    for relative, pairs in reader.known.items():
+        assert pairs == chart.coat_of.keys() or chart.possible(relative, clues) <= pairs, relative
 
 
 def check_solved(chart, page):
@@ -207,10 +187,13 @@ def check(gene, seed, options):
     coat_of = read_legend(legend, gene, letters)
     chart = Chart(sheet, gene, coat_of)
     questions = re.findall(r"(?:Which|What|Does) [^?]+\?", prose(sheet))
-    assert len(questions) == len(chart.badges) > 0
+    assert len(questions) == len(chart.badges) == len(set(chart.badges.values())) > 0
 
-    assert prose(key.find(SVG + "g")) == sentences
-    check_key(chart, questions, prose(key))
+    keys_sentences, _, *entries, _ = key.findall(SVG + "g")
+    assert prose(keys_sentences) == sentences
+    for number, (question, entry) in enumerate(zip(questions, entries, strict=True), 1):
+        check_question(chart, letters, chart.badges[number], question)
+        check_entry(chart, number, question, entry)
 
     assert read_legend(solved.find(SVG + "g"), gene, letters) == coat_of
     solved_chart = Chart(solved, gene, coat_of)
@@ -223,3 +206,4 @@ for rules, seed, options in itertools.product(genes.WRITTEN, range(8), SETTINGS)
     check(genes.Gene(rules), seed, options)
 for seed in range(30):
     check(genes.invented(seed), seed, SETTINGS[seed % 3])
+assert reasons.seen.keys() == {*reasons.REASONS, "is", "has a copy of", "leaves"}, reasons.seen
