@@ -9,7 +9,7 @@ import xml.etree.ElementTree as ElementTree
 
 import genes
 import reasons
-from reading import SVG, capitalized, fur_colors, items, prose, texts
+from reading import SVG, capitalized, fur_colors, items, position, prose, read_litters, role, texts
 
 
 def read_sentences(words, gene):
@@ -52,35 +52,32 @@ def read_legend(legend, gene, letters):
 class Chart:
     """The hares on a page, with the family taken from the lines that join them."""
 
-    def __init__(self, page, gene, coat_of):
-        self.coat_of, self.coats, self.litters, self.badges, self.sexes = coat_of, {}, {}, {}, {}
-        self.names = {}  # by position
-        bushes = set()
-        for group in page.iter(SVG + "g"):
-            if len(group) < 4 or group[0].tag not in (SVG + "circle", SVG + "rect"):
-                continue
-            if "scale" not in group[1].get("transform", ""):
-                continue
+    def __init__(self, drawing, gene, coat_of):
+        self.gene, self.coat_of, self.coats, self.badges, self.sexes = gene, coat_of, {}, {}, {}
+        names, bushes = {}, set()
+        lines, *hares = drawing.findall(SVG + "g")
+        for group in hares:
             name, *caption = [text.text for text in group.findall(SVG + "text")]
-            x, y = re.findall(r"\d+", group.get("transform"))
-            self.names[x, y] = name
-            self.sexes[name] = "mother" if group[0].tag == SVG + "circle" else "father"
+            assert name not in self.sexes and position(group) not in names
+            names[position(group)] = name
+            self.sexes[name] = role(group[0])
             if caption == ["hidden"]:
                 bushes.add(ElementTree.tostring(group[1]))
             else:
                 self.coats[name] = " ".join(caption)
                 assert self.coats[name] in coat_of.values()
-                assert fur_colors(group[1]) == [gene.fur[each] for each in items(self.coats[name])], name
+                self.check_fur(name, group[1])
             for badge in group.findall(SVG + "g")[1:]:
-                self.badges[int(texts(badge)[0])] = name
+                self.badges[int(prose(badge))] = name
         assert len(bushes) <= 1, "hidden hares differ, which could give their coats away"
 
-        for path in page.iter(SVG + "path"):
-            if couple := re.match(r"M(\d+) (\d+)H(\d+)M", path.get("d")):
-                parents = self.names[couple[1], couple[2]], self.names[couple[3], couple[2]]
-                assert sorted(self.sexes[name] for name in parents) == ["father", "mother"]
-                stems = re.findall(r"M(\d+) \d+V(\d+)", path.get("d"))[1:]
-                self.litters[parents] = [self.names[stem] for stem in stems]
+        self.litters = read_litters(lines, names, width=60)
+        assert all([self.sexes[name] for name in couple] == ["mother", "father"] for couple in self.litters)
+        self.founder = next(iter(self.litters))[0]
+        assert self.branch(self.founder) == self.sexes.keys()
+
+    def check_fur(self, name, drawing):
+        assert fur_colors(drawing) == [self.gene.fur[each] for each in items(self.coats[name])], name
 
     @functools.cache
     def young_of(self, one, other):
@@ -90,8 +87,8 @@ class Chart:
 
     def possible(self, hare, clues):
         """The hare's pairs in the histories that give the coats of `clues`."""
-        founder, clues = next(iter(self.litters))[0], frozenset(clues)
-        return {pair for pair in self.coat_of if self.workable(founder, (hare, pair), clues)}
+        clues = frozenset(clues)
+        return {pair for pair in self.coat_of if self.workable(self.founder, (hare, pair), clues)}
 
     @functools.cache
     def workable(self, name, pin, clues):
@@ -143,7 +140,7 @@ def check_question(chart, letters, hare, question):
 
 
 def check_entry(chart, number, question, entry):
-    badge, heading, verdict, *paragraphs, _ = entry
+    badge, heading, verdict, *paragraphs, picture = entry
     assert (prose(badge), prose(heading)) == (str(number), question)
     hare = chart.badges[number]
     answer, clues = re.fullmatch(r"([^.]+)\. Settled by the coats? of ([^.]+)\.", prose(verdict)).groups()
@@ -159,6 +156,28 @@ def check_entry(chart, number, question, entry):
     assert chart.answers(question, reader.known[hare]) == {answer}, question
     for relative, pairs in reader.known.items():
         assert pairs == chart.coat_of.keys() or chart.possible(relative, clues) <= pairs, relative
+    check_picture(chart, number, picture, reader)
+
+
+def check_picture(chart, number, picture, reader):
+    """It has the births that the reasoning uses, and fills in just the coats that it uses."""
+    lines, *hares = picture
+    names, filled, marks = {}, [], {}
+    for group in hares:
+        (frame, *drawing), mark, label = group
+        name = names[position(group)] = label.text
+        assert role(frame) == chart.sexes[name]
+        if drawing:
+            chart.check_fur(name, drawing[0])
+            filled.append(name)
+        if len(mark):
+            marks[name] = prose(mark)
+    assert sorted(filled) == sorted(reader.clues) and marks == {chart.badges[number]: str(number)}
+
+    litters = {couple: used for couple, young in chart.litters.items()
+               if (used := [each for each in young if each in reader.young])}
+    assert read_litters(lines, names, width=36) == litters
+    assert sorted(group[2].text for group in hares) == sorted(reader.young.union(*litters))
 
 
 def check_solved(chart, page):
@@ -180,12 +199,12 @@ def check(gene, seed, options):
         check=True, stdout=subprocess.DEVNULL)
     sheet, key, solved = (
         ElementTree.parse(f"hares-{seed}-{page}.svg").getroot() for page in ("sheet", "key", "solved"))
-    _, introduction, legend, *_ = sheet.findall(SVG + "g")
+    _, introduction, legend, _, _, family, *_ = sheet.findall(SVG + "g")
     sentences = prose(introduction).removeprefix(
         "Every hare has two copies of the coat gene, one from its mother and one from its father. ")
     letters = read_sentences(sentences, gene)
     coat_of = read_legend(legend, gene, letters)
-    chart = Chart(sheet, gene, coat_of)
+    chart = Chart(family, gene, coat_of)
     questions = re.findall(r"(?:Which|What|Does) [^?]+\?", prose(sheet))
     assert len(questions) == len(chart.badges) == len(set(chart.badges.values())) > 0
 
@@ -195,8 +214,9 @@ def check(gene, seed, options):
         check_question(chart, letters, chart.badges[number], question)
         check_entry(chart, number, question, entry)
 
-    assert read_legend(solved.find(SVG + "g"), gene, letters) == coat_of
-    solved_chart = Chart(solved, gene, coat_of)
+    legend, _, family, *_ = solved.findall(SVG + "g")
+    assert read_legend(legend, gene, letters) == coat_of
+    solved_chart = Chart(family, gene, coat_of)
     assert (solved_chart.coats, solved_chart.litters) == (chart.coats, chart.litters)
     check_solved(solved_chart, solved)
 
