@@ -9,7 +9,7 @@ import xml.etree.ElementTree as ElementTree
 
 import genes
 import reasons
-from reading import SVG, capitalized, fur_colors, items, position, prose, read_litters, role, texts
+from reading import SVG, capitalized, fur_colors, items, position, prose, read_litters, role
 
 
 def read_sentences(words, gene):
@@ -54,12 +54,12 @@ class Chart:
 
     def __init__(self, drawing, gene, coat_of):
         self.gene, self.coat_of, self.coats, self.badges, self.sexes = gene, coat_of, {}, {}, {}
-        names, bushes = {}, set()
+        self.names, bushes = {}, set()  # `names` is by position.
         lines, *hares = drawing.findall(SVG + "g")
         for group in hares:
             name, *caption = [text.text for text in group.findall(SVG + "text")]
-            assert name not in self.sexes and position(group) not in names
-            names[position(group)] = name
+            assert name not in self.sexes and position(group) not in self.names
+            self.names[position(group)] = name
             self.sexes[name] = role(group[0])
             if caption == ["hidden"]:
                 bushes.add(ElementTree.tostring(group[1]))
@@ -71,10 +71,13 @@ class Chart:
                 self.badges[int(prose(badge))] = name
         assert len(bushes) <= 1, "hidden hares differ, which could give their coats away"
 
-        self.litters = read_litters(lines, names, width=60)
+        self.litters = read_litters(lines, self.names, width=60)
         assert all([self.sexes[name] for name in couple] == ["mother", "father"] for couple in self.litters)
         self.founder = next(iter(self.litters))[0]
         assert self.branch(self.founder) == self.sexes.keys()
+
+    def hare_above(self, x, y):
+        return self.names[max(place for place in self.names if place[0] == x and place[1] < y)]
 
     def check_fur(self, name, drawing):
         assert fur_colors(drawing) == [self.gene.fur[each] for each in items(self.coats[name])], name
@@ -180,16 +183,60 @@ def check_picture(chart, number, picture, reader):
     assert sorted(group[2].text for group in hares) == sorted(reader.young.union(*litters))
 
 
-def check_solved(chart, page):
-    """Each hare has exactly the pairs that the page gives it, below it or in the list."""
-    notes = [text.text for text in page.iter(SVG + "text") if text.get("font-size") == "18"]
-    listed = dict(zip(chart.sexes, ({note} for note in notes), strict=True))
-    section = re.search("Pairs that stay open (.*) Likely is", " ".join(texts(page)))[1]
-    for hares, pairs in re.findall(r"([A-Z][^.]*) could be ([^.]+)\.", section):
-        listed.update({hare: set(items(pairs)) for hare in items(hares)})
-    for (hare, pairs), note in zip(listed.items(), notes):
-        assert pairs == chart.possible(hare, chart.coats), hare
-        assert all(note[0] in pair + "?" for pair in pairs) and ("?" in note) == (len(pairs) > 1)
+def check_solved(chart, family, lines):
+    """The page gives each hare exactly the pairs and the coats that it could have."""
+    options = {hare: chart.possible(hare, chart.coats) for hare in chart.sexes}
+    for note, (hare, pairs) in zip(family.findall(SVG + "text"), options.items(), strict=True):
+        assert chart.hare_above(int(note.get("x")), int(note.get("y"))) == hare
+        certain = "".join(set.intersection(*map(set, pairs)))
+        assert {note.text} == (pairs if len(pairs) == 1 else {(certain or "?") + "?"}), hare
+
+    hidden, still_open, example = re.fullmatch(
+        r"Hidden coats (.+) Pairs that stay open (.+) Likely is not proved "
+        r"No answer rests on how many young have a coat\. [^.]+\. ?(.*)", lines).groups()
+    assert read_choices(hidden, "No coat is hidden.") == {
+        hare: sorted({chart.coat_of[pair].replace(" and ", "-and-") for pair in pairs})
+        for hare, pairs in options.items() if hare not in chart.coats}
+    assert read_choices(still_open, "None. The coats settle every pair.") == {
+        hare: sorted(pairs) for hare, pairs in options.items() if len(pairs) > 1}
+    check_example(chart, options, example)
+
+
+def read_choices(words, if_none):
+    """Reads sentences such as "Fern and Hob could be BB or Bc.", and returns each hare's choices."""
+    if words == if_none:
+        reasons.seen[if_none] += 1
+        return {}
+    choices = {}
+    for sentence in words.removesuffix(".").split(". "):
+        hares, verb, listed = re.fullmatch("(.+) (must|could) be (.+)", sentence).groups()
+        assert (verb == "must") == (len(items(listed)) == 1), sentence
+        for hare in items(hares):
+            assert hare not in choices
+            choices[hare] = sorted(items(listed))
+    return choices
+
+
+def check_example(chart, options, words):
+    """If a parent seems pure from its young, but needn't be, the page names one such."""
+    tempting = {}
+    for couple, litter in chart.litters.items():
+        coats = [chart.coats[young] for young in litter if young in chart.coats]
+        for parent in couple:
+            pure = [pair for pair in options[parent] if pair[0] == pair[1]]
+            if pure and len(options[parent]) > 1 and len(coats) > 1 and set(coats) == {chart.coats.get(parent)}:
+                tempting[parent] = pure[0]
+    assert bool(words) == bool(tempting), words
+    if not words:
+        return
+
+    reasons.seen["example"] += 1
+    parent, coat, possessive, pure, pronoun, others = re.fullmatch(
+        r"For example, (.+) is (.+), and so are all of (her|his) young that we can see\. "
+        r"That suggests (\w+), but (she|he) could still be (.+)\.", words).groups()
+    assert (coat, pure) == (chart.coats[parent], tempting[parent]), words
+    assert sorted(items(others) + [pure]) == sorted(options[parent]), words
+    assert {possessive, pronoun} <= reasons.WORDS[chart.sexes[parent]], words
 
 
 def check(gene, seed, options):
@@ -214,11 +261,12 @@ def check(gene, seed, options):
         check_question(chart, letters, chart.badges[number], question)
         check_entry(chart, number, question, entry)
 
-    legend, _, family, *_ = solved.findall(SVG + "g")
+    legend, _, family, *lines = solved.findall(SVG + "g")
     assert read_legend(legend, gene, letters) == coat_of
     solved_chart = Chart(family, gene, coat_of)
-    assert (solved_chart.coats, solved_chart.litters) == (chart.coats, chart.litters)
-    check_solved(solved_chart, solved)
+    for part in "coats", "litters", "sexes", "badges":
+        assert getattr(solved_chart, part) == getattr(chart, part), part
+    check_solved(solved_chart, family, " ".join(map(prose, lines)))
 
 
 SETTINGS = ["", "--generations 3 --questions 3 --hide 50", "--generations 6 --questions 10"]
@@ -226,4 +274,10 @@ for rules, seed, options in itertools.product(genes.WRITTEN, range(8), SETTINGS)
     check(genes.Gene(rules), seed, options)
 for seed in range(30):
     check(genes.invented(seed), seed, SETTINGS[seed % 3])
-assert reasons.seen.keys() == {*reasons.REASONS, "is", "has a copy of", "leaves"}, reasons.seen
+check(genes.Gene("black > white"), 1, "--hide 0 --questions 3")
+check(genes.Gene("black, white"), 1, "--generations 2 --hide 20 --questions 1")
+
+# Every kind of sentence has come up.
+assert reasons.seen.keys() == {
+    *reasons.REASONS, "is", "has a copy of", "leaves",
+    "example", "No coat is hidden.", "None. The coats settle every pair."}, reasons.seen
