@@ -62,7 +62,8 @@ class Chart:
             self.names[position(group)] = name
             self.sexes[name] = role(group[0])
             if caption == ["hidden"]:
-                bushes.add(ElementTree.tostring(group[1]))
+                bushes.add((group[0].get("fill"), group[0].get("stroke"), ElementTree.tostring(group[1])))
+                assert prose(group[1]) == "?"
             else:
                 self.coats[name] = " ".join(caption)
                 assert self.coats[name] in coat_of.values()
@@ -131,6 +132,27 @@ class Chart:
         if question.endswith("hidden coat?"):
             return {capitalized(self.coat_of[pair]) for pair in pairs}
         return {"Yes" if question[-3] in pair else "No" for pair in pairs}
+
+
+def check_sheet(sheet, chart, questions, seed):
+    """Beyond its rules and its hares, the sheet has only these words, so it gives nothing away."""
+    _, introduction, legend, _, _, family, *_ = sheet.findall(SVG + "g")
+    assert [part.tag for part in family] == [SVG + "g"] * (1 + len(chart.sexes))
+    assert " ".join(prose(part) for part in sheet if part not in (introduction, legend, family)).split() == (
+        "The Hares' Hidden Colors Name The family "
+        "Circles are females and squares are males. A hare behind a bush is hiding its coat. Questions "
+        "Each answer can be proved from the chart. Careful: what is likely in a litter is not proof. "
+        + "".join(f"{number} {each} Answer Whose coats prove it? " for number, each in enumerate(questions, 1))
+        + f"Puzzle {seed}").split()
+
+
+def check_options(chart, options):
+    words = options.split()
+    asked = {"--generations": 4, "--questions": 6, "--hide": 30} | dict(zip(words[::2], map(int, words[1::2])))
+    assert len({y for _, y in chart.names}) == asked["--generations"]
+    assert len(chart.badges) == asked["--questions"]
+    hidden = len(chart.sexes) - len(chart.coats)
+    assert abs(100 * hidden - asked["--hide"] * len(chart.sexes)) <= 50
 
 
 def check_question(chart, letters, hare, question):
@@ -254,6 +276,8 @@ def check(gene, seed, options):
     chart = Chart(family, gene, coat_of)
     questions = re.findall(r"(?:Which|What|Does) [^?]+\?", prose(sheet))
     assert len(questions) == len(chart.badges) == len(set(chart.badges.values())) > 0
+    check_sheet(sheet, chart, questions, seed)
+    check_options(chart, options)
 
     keys_sentences, _, *entries, _ = key.findall(SVG + "g")
     assert prose(keys_sentences) == sentences
