@@ -12,10 +12,19 @@ expect_answers() {
 "$PROGRAM" --seed 1
 expect_answers 1 6
 
-# The options that the key prints make the same puzzle again.
-options=$(sed -n "s/&#39;/'/g; s/&gt;/>/g; s/.*To make this puzzle again: \(.*\)<.text>.*/\1/p" hares-1-key.svg)
-eval "\"\$PROGRAM\" $options --out again"
-for page in sheet key solved; do cmp "hares-1-$page.svg" "again/hares-1-$page.svg"; done
+# The options that the key prints make the same puzzle again, whichever were given.
+expect_repeat() {
+  "$PROGRAM" "$@" --out first
+  options=$(cat first/*-key.svg | tr -d '\n' |
+    sed "s/.*To make this puzzle again: //; s/<[^>]*>/ /g; s/&#39;/'/g; s/&gt;/>/g")
+  eval "\"\$PROGRAM\" $options --out again"
+  diff -r first again
+  rm -r first again
+}
+
+expect_repeat --seed 1
+expect_repeat --seed 9 --generations 5 --questions 3 --hide 45 \
+  --masks "M=Moon Lit#c8d0ff>dusk#554477>cream,early morning#ffddaa>cream,white>dusk,black>early morning"
 
 "$PROGRAM" --seed 2 --generations 100 --questions 50
 expect_answers 2 50
