@@ -62,6 +62,34 @@ pub fn Gene.coat_of(self, pair: Pair) -> Coat {
   if pair.first == pair.second or @masking.has(pair) { :plain(pair.first) } else { :patched(pair) }
 }
 
+// Returns what the legend shows: each coat that the gene can give, with the pairs that give it.
+pub fn Gene.pairs_by_coat(self) -> Map<Coat, List<Pair>> {
+  claim every pair: Pair {
+    if pair.second < @labels.size { result.has(@coat_of(pair)) }
+  }
+
+  claim every coat, pairs in result {
+    pairs.size > 0 and every pair: Pair {
+      pairs.has(pair) == (pair.second < @labels.size and gives_coat(self, pair, coat))
+    }
+  }
+
+  all_pairs = @pairs()
+  var by_coat = Map<Coat, List<Pair>>()
+  for at, pair in all_pairs {
+    invariant every done in all_pairs[..at] { by_coat.has(@coat_of(done)) }
+    invariant every coat, pairs in by_coat {
+      pairs.size > 0 and every each: Pair {
+        pairs.has(each) == (all_pairs[..at].has(each) and gives_coat(self, each, coat))
+      }
+    }
+
+    by_coat.get_or_insert(@coat_of(pair), []).push(pair)
+  }
+
+  by_coat
+}
+
 // As in "Bb".
 pub fn Gene.pair_text(self, pair: Pair) -> Text {
   "{@labels[pair.first].letter}{@labels[pair.second].letter}"

@@ -1,6 +1,6 @@
 // Draws each coat that the gene can give, with the pairs that give it.
 import markup
-import ./gene { Coat, Gene, Pair }
+import ./gene { Coat, Gene }
 import ./page { Page, body_font, bold_font, moved }
 import ./portrait
 import ./wording
@@ -36,12 +36,7 @@ pub fn add_to(edit sheet: Page, coat_gene: Gene) {
 }
 
 fn cards(coat_gene: Gene) -> List<Card> {
-  var by_coat = Map<Coat, List<Pair>>()
-  for pair in coat_gene.pairs() {
-    by_coat.get_or_insert(coat_gene.coat_of(pair), []).push(pair)
-  }
-
-  by_coat.map((coat, pairs) => Card {
+  coat_gene.pairs_by_coat().map((coat, pairs) => Card {
     coat,
     name: coat_gene.coat_text(coat),
     pairs: wording.pairs_text(coat_gene, pairs),

@@ -76,7 +76,7 @@ pub fn parse(rules: Str) -> Gene {
 // A student can't tell a version called "black and tan" from patches of black and of tan.
 fn check_coat_names(parsed: Gene) {
   var taken = Set.of([Text(hidden_coat_text)])
-  for coat in Set.of(parsed.pairs().map(pair => parsed.coat_of(pair))) {
+  for coat, _ in parsed.pairs_by_coat() {
     if not taken.add(parsed.hyphenated_coat_text(coat)) {
       fail Mistake.shared_name(parsed.coat_text(coat))
     }

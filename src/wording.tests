@@ -3,5 +3,8 @@ import ./masks
 expect gene_text(masks.parse("black > brown > cream"))
   == "The gene has 3 versions (alleles): black (B), brown (b) and cream (c). Black masks brown and cream. Brown masks cream."
 
+expect gene_text(masks.parse("black > cream, white > cream"))
+  == "The gene has 3 versions (alleles): black (B), white (W) and cream (c). Black masks cream. White masks cream. When neither of a hare's two versions masks the other, both show as patches."
+
 expect gene_text(masks.parse("red, white"))
   == "The gene has 2 versions (alleles): red (R) and white (W). When neither of a hare's two versions masks the other, both show as patches."
