@@ -1,7 +1,7 @@
 // Breeds a family at random, and hides some of its coats.
 import random { Rng }
 import ./chart { Chart, fits, is_inherited, is_inherited_by }
-import ./family { Family, Sex }
+import ./family { Family, Sex, has_litter }
 import ./gene { Coat, Gene, Pair, Version }
 
 pub type Generations = Int where it >= 2, "has to be at least 2"
@@ -13,13 +13,27 @@ const smallest_litter = 2
 const largest_litter = 4
 
 pub fn random_family(generations: Generations, edit rng: Rng) -> Family {
+  claim every hare in result.hares { hare.generation < generations }
+
   var hares = Family(random_sex(edit rng))
   for generation in 0..generations - 1 {
-    adults = hares.ids().filter(id => hares.hares[id].generation == generation)
-    for parent in rng.sample(adults, litters_per_generation).sorted() {
-      size = rng.between(smallest_litter, largest_litter)
+    invariant every hare in hares.hares { hare.generation <= generation }
 
-      // allow(slow-guard): a family has few hares.
+    adults = hares.ids().filter(id => hares.hares[id].generation == generation)
+    parents = rng.sample(adults, litters_per_generation).sorted()
+    prove every one in 0..parents.size {
+      every other in 0..one { parents[one] != parents[other] }
+    }
+
+    for at, parent in parents {
+      invariant every hare in hares.hares { hare.generation <= generation + 1 }
+      invariant every later in at..parents.size {
+        parents[later] < hares.hares.size
+          and hares.hares[parents[later]].generation == generation
+          and not has_litter(hares, parents[later])
+      }
+
+      size = rng.between(smallest_litter, largest_litter)
       hares.add_litter(parent, List.filled_by(size, _ => random_sex(edit rng)))
     }
   }

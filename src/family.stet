@@ -89,7 +89,13 @@ pub fn Family.ids(self) -> List<HareId> {
 // Adds a mate for `parent`, and then their young. A hare has only one litter.
 pub fn Family.add_litter(edit self, parent: HareId, young: [Sex]) {
   require parent < @hares.size and young.size > 0
-  require not @hares.any(hare => hare.parents?.parent(@hares[parent].sex) == parent)
+  proved require not has_litter(self, parent)
+  claim @hares.size > (old @hares).size and @hares[..(old @hares).size] == old @hares
+  claim every id in (old @hares).size..@hares.size {
+    if @hares[id].parents is some(couple) {
+      link(couple) == parent and newcomer(couple) == (old @hares).size
+    }
+  }
 
   Hare { sex, generation, .. } = @hares[parent]
   mate = @hares.size
@@ -129,6 +135,12 @@ pub fn Family.name(self, id: HareId) -> Text {
   names = if @hares[id].sex is :doe { doe_names } else { buck_names }
   name = names[id % names.size]
   if id < names.size { name } else { "{name} {id / names.size + 1}" }
+}
+
+pub spec fn has_litter(family: Family, id: Int) -> Bool {
+  any hare in family.hares {
+    hare.parents is some(couple) and (couple.mother == id or couple.father == id)
+  }
 }
 
 spec fn is_parent(parent: Hare, sex: Sex, young: Hare) -> Bool {
