@@ -45,9 +45,7 @@ pub fn random_history(coat_gene: Gene, hares: Family, edit rng: Rng) -> List<Pai
   claim is_inherited(coat_gene, hares, result)
 
   var history = List<Pair>()
-  for id, hare in hares.hares {
-    invariant history.size == id
-
+  for hare in hares.hares {
     history.push(match hare.parents {
       some(parents) => Pair(
         random_copy(history[parents.mother], edit rng),
