@@ -20,6 +20,8 @@
    really have.
 6. The sheet gives away no hidden coat and no answer.
 7. The same seed and options make the same sheet and key.
+8. The family is a tree, in which relatives never mate. Each mother is a doe and each father a buck.
+9. The sheet's sentences and legend give the teacher's masking rules, and no two coats share a name.
 
 ## Other rules
 - A question asks for a hare's pair, for its hidden coat, or whether it has a copy of one version.

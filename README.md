@@ -35,20 +35,31 @@ versions, takes roughly 20 seconds.
 A *history* gives each hare a pair of versions. It fits a chart if each young hare has one copy from
 each parent, and each coat that's shown is the right one. For every puzzle that the program makes:
 
+- The family is a tree. Each mother is a doe and each father a buck, both of the generation above
+  their young. One of each couple comes from outside the family, and no hare has two mates.
 - The history that was bred fits the chart, so every young hare has exactly one copy from each parent.
 - Every history that fits the chart gives the same answer to each question, however unlikely that
   history is. So no answer rests on a ratio in a litter.
 - The coats that an answer cites aren't hidden, and they settle it with no help from any other. No
   step of the reasoning rules out a pair that those coats allow.
-- The solved chart never rules out a pair that a hare has in a history that fits.
+- The pairs that are worked out for the solved chart are exactly those that each hare has in some
+  history that fits. Nothing possible is ruled out, and nothing impossible is left open.
+- The legend has every pair, under the coat that it gives and no other.
 - There are as many questions as you asked for.
 
-These are about the puzzle's data, before it's put into words and pictures.
+The proofs start once `--masks` has been read, and stop at the puzzle's data, before it's put into
+words and pictures. They don't say that the program finishes, or that it never crashes. Apart from
+them, package.stet lets only src/main.stet read the clock or fresh random numbers.
 
-**Checked on every run:** each pair that the solved chart leaves open is really possible. The program
-builds a history for it, and stops before saving anything if that doesn't fit.
+**Checked on every run:** the search for a short solution isn't proved. Proved code replays the steps
+that it finds, and the program stops before saving anything if they don't settle the question.
 
-**Only tested:** reading `--masks`, finding a puzzle at all, the wording and the drawing, that the sheet
-gives nothing away, that a seed repeats, and that a failed save never leaves a sheet beside the wrong
-key. The solver is compared with a list of every history of some small families. test/student.py reads
-saved pages as a student would, solves them by another method, and compares its results with the key.
+**Only tested:** reading `--masks`, finding a puzzle at all, the layout, the wording and the drawing,
+that the sheet gives nothing away, that a seed repeats, and that a failed save never leaves a sheet
+beside the wrong key. The solver is also compared with a list of every history of some small families.
+
+test/student.py reads the saved pages of over 200 puzzles, with genes of two to seven versions, as a
+student would. It checks the sheet's sentences and legend against the teacher's rules, and solves the
+chart by another method. Then it checks each sentence of the key's reasoning, each small picture and
+each line of the solved page. It reads the SVG and doesn't render it, so it wouldn't notice text that
+overlaps, or a hare that runs off the page.
