@@ -17,6 +17,10 @@ test "versions with the same initial get different letters" {
     == ['B', 'b', 'r', 'l']
 }
 
+test "ivory and lilac don't get I and l, which look the same on the page" {
+  expect coats("ivory#fffff0 > lilac") == "II ivory, Ii ivory, ii lilac"
+}
+
 test "a version can have any name and color" {
   expect parse("Moon  lit #C8D0FF > écru#eeeecc, moon lit > black#000000").labels == [
     Label { name: "moon lit", letter: 'M', color: "#c8d0ff" },
