@@ -60,6 +60,43 @@ test "every letter can be used, but no more" {
   expect parse(names.join(">")) fails :out_of_letters
 }
 
+// In Helvetica and Arial, a capital I and a small l are the same upright stroke.
+fn letters_look_different(parsed: Gene) -> Bool {
+  Set.of(parsed.labels.map(label => "{label.letter}".replace("I", "l"))).size == parsed.labels.size
+}
+
+test "the letters that the program picks look different, whatever the names" {
+  initials = alphabet.char_list()
+  separator = each(">", ",")
+  for one in initials {
+    for other in initials {
+      for chosen in ["", "{one}=", "{one}=".upper_ascii()] {
+        rules = "{chosen}{one}1#000000 {separator} {other}2#ffffff"
+        expect letters_look_different(parse(rules))
+      }
+    }
+  }
+}
+
+test "the letters look different however many versions there are" {
+  names = List.filled_by(each(2, 12, 27, 40, 51), n => "{n}#808080")
+  expect letters_look_different(parse(names.join(each(">", ","))))
+}
+
+test "the teacher's own letters are refused just if they look the same" {
+  letters = (alphabet + alphabet.upper_ascii()).char_list()
+  for one in letters {
+    for other in letters {
+      rules = "{one}=black > {other}=white"
+      if one == other or "{one}{other}" is "Il" | "lI" {
+        expect parse(rules) fails _
+      } else {
+        expect parse(rules).labels.map(label => label.letter) == [one, other]
+      }
+    }
+  }
+}
+
 test "any text is read or refused" (rules: Text) {
   _ = parse(rules) catch _ { return }
 }
