@@ -22,6 +22,7 @@
 7. The same seed and options make the same sheet and key.
 8. The family is a tree, in which relatives never mate. Each mother is a doe and each father a buck.
 9. The sheet's sentences and legend give the teacher's masking rules, and no two coats share a name.
+   No two versions have letters that look the same.
 
 ## Other rules
 - A question asks for a hare's pair, for its hidden coat, or whether it has a copy of one version.
@@ -33,7 +34,9 @@
 - The puzzle is the best of up to 40 families, so its litters aren't a fair sample for counting ratios.
   If none of 400 families has enough questions, nothing is saved.
 - A version that nothing masks gets a capital letter, and any other a small one: the first letter of
-  its name that's free. Letters are A to Z and a to z, so a gene has at most 52 versions.
+  its name that's free. Letters are A to Z and a to z, and the other case is used once one runs out.
+- A capital I and a small l look the same on the page, so a gene never has both, and choosing both is
+  refused. So a gene has at most 51 versions.
 - A version's name is made of letters, digits, spaces and hyphens, and its case is ignored.
 - Rules are refused if two coats would have the same name, as in "black, tan, black and tan#553311",
   or if a version is called "hidden".

@@ -27,7 +27,7 @@ the other, it has patches of both. `B=` chooses a version's letter, and `#c8d0ff
 which common color names don't need. `--help` lists the options and their defaults.
 
 The exit code is 1 if no family had enough questions to ask, 2 for a mistake in the options, and 3 if
-a page couldn't be saved. A usual puzzle takes a moment. One with 300 generations, or with 52
+a page couldn't be saved. A usual puzzle takes a moment. One with 300 generations, or with 51
 versions, takes roughly 20 seconds.
 
 ## What's proved

@@ -12,6 +12,7 @@ pub type Mistake =
   | two_letters(Text)
   | two_colors(Text)
   | shared_letter(Char)
+  | alike_letters
   | shared_name(Text)
   | masks_itself(Text)
   | too_few_versions
@@ -27,6 +28,7 @@ pub fn Mistake.message(self) -> Text {
     :two_letters(name) => "{name} has two different letters"
     :two_colors(name) => "{name} has two different colors"
     :shared_letter(letter) => "two versions have the letter {letter}"
+    :alike_letters => "a capital I and a small l look the same on the page, so change one of them"
     :shared_name(name) => "\"{name}\" would mean two things on the chart, so rename a version"
     :masks_itself(name) => "the rules go in a circle, so {name} would mask itself"
     :too_few_versions => "a gene needs at least two versions, as in \"black > white\""
@@ -38,6 +40,9 @@ pub fn Mistake.message(self) -> Text {
 data Entry { name: Text, letter: Char?, color: Text? }
 
 const alphabet = "abcdefghijklmnopqrstuvwxyz"
+
+// There's one for each capital and small letter, except that I and l count as one.
+const most_versions = 2 * alphabet.size - 1
 
 // Commas separate chains. In a chain, each version masks those after it.
 pub fn parse(rules: Str) -> Gene {
@@ -52,7 +57,7 @@ pub fn parse(rules: Str) -> Gene {
   }
 
   if entries.size < 2 { fail Mistake.too_few_versions }
-  if entries.size > 2 * alphabet.size { fail Mistake.out_of_letters }
+  if entries.size > most_versions { fail Mistake.out_of_letters }
   maskers = all_maskers(entries.size, stated)
   for position, entry in entries {
     if maskers[position].has(position) { fail Mistake.masks_itself(entry.name) }
@@ -146,10 +151,21 @@ fn all_maskers(count: Size, stated: Set<(Size, Size)>) -> List<Set<Size>> {
 fn chosen_letters(entries: [Entry]) -> Set<Char> {
   var letters = Set<Char>()
   for letter in entries.filter_map(entry => entry.letter) {
-    if not letters.add(letter) { fail Mistake.shared_letter(letter) }
+    if letters.has(letter) { fail Mistake.shared_letter(letter) }
+    if not is_free(letter, letters) { fail Mistake.alike_letters }
+    letters.add(letter)
   }
 
   letters
+}
+
+// The pages' typeface draws a capital I and a small l alike, so a gene can only have one of them.
+fn is_free(letter: Char, taken: Set<Char>) -> Bool {
+  if letter is 'I' | 'l' {
+    not taken.has('I') and not taken.has('l')
+  } else {
+    not taken.has(letter)
+  }
 }
 
 fn label_for(entry: Entry, is_masked: Bool, edit taken: Set<Char>) -> Label {
@@ -164,6 +180,6 @@ fn free_letter(name: Str, is_masked: Bool, taken: Set<Char>) -> Char {
   small = "{name}{alphabet}"
   capital = small.upper_ascii()
   choices = if is_masked { small + capital } else { capital + small }
-  choices.char_list().first_where(c => c is 'a'..='z' | 'A'..='Z' and not taken.has(c))
+  choices.char_list().first_where(c => c is 'a'..='z' | 'A'..='Z' and is_free(c, taken))
     else panic("parse allows no more versions than letters")
 }

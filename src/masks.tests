@@ -40,6 +40,7 @@ test "mistakes are refused" {
   expect parse("B=black > white, K=black") fails :two_letters("black")
   expect parse("black#000000 > white, black#111111") fails :two_colors("black")
   expect parse("B=black > B=brown") fails :shared_letter('B')
+  expect parse("I=black > l=brown") fails :alike_letters
   expect parse("black > black, white") fails :masks_itself("black")
   expect parse("black > white > red, red > black") fails :masks_itself("black")
 }
@@ -54,9 +55,9 @@ test "no two coats can have the same name" {
     == "TT black and tan, Tb black and tan, Tt black and tan, bb black, bt black, tt tan"
 }
 
-test "every letter can be used, but no more" {
-  names = List.filled_by(53, n => "shade {n}#808080")
-  expect Set.of(parse(names[..52].join(">")).labels.map(label => label.letter)).size == 52
+test "every letter that looks different can be used, but no more" {
+  names = List.filled_by(52, n => "shade {n}#808080")
+  expect Set.of(parse(names[..51].join(">")).labels.map(label => label.letter)).size == 51
   expect parse(names.join(">")) fails :out_of_letters
 }
 

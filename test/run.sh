@@ -29,6 +29,6 @@ expect_repeat --seed 9 --generations 5 --questions 3 --hide 45 \
 "$PROGRAM" --seed 2 --generations 100 --questions 50
 expect_answers 2 50
 
-# There's a letter for each of 52 versions.
-"$PROGRAM" --seed 3 --masks "$(seq -f 'shade %g#808080' -s , 52)"
+# There's a letter for each of 51 versions.
+"$PROGRAM" --seed 3 --masks "$(seq -f 'shade %g#808080' -s , 51)"
 expect_answers 3 6
