@@ -37,6 +37,18 @@ pub table Rules | text: Str {
   one_on_top    | "black > red, black > white"
 }
 
+// Names that a teacher might use, which could be taken for each other or for lists.
+pub const tricky_names: List<Text> = [
+  "black",
+  "tan",
+  "white",
+  "pale tan",
+  "black and tan",
+  "tan and black",
+  "white-and-black",
+  "black and tan and white",
+]
+
 // These are small enough for the model.
 pub const small_families: List<List<(HareId, Size)>> = [
   [(0, 4)],
