@@ -38,6 +38,8 @@
 - A capital I and a small l look the same on the page, so a gene never has both, and choosing both is
   refused. So a gene has at most 51 versions.
 - A version's name is made of letters, digits, spaces and hyphens, and its case is ignored.
+- A version such as "black and tan" is written "black-and-tan" in the masking sentences, so that it
+  doesn't read as two.
 - Rules are refused if two coats would have the same name, as in "black, tan, black and tan#553311",
   or if a version is called "hidden".
 - Saving a seed again in the same folder replaces its three pages. If that fails partway, the sheet may
