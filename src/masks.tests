@@ -48,6 +48,7 @@ test "mistakes are refused" {
 test "no two coats can have the same name" {
   expect parse("black, tan, black and tan#553311") fails :shared_name("black and tan")
   expect parse("black, tan, black-and-tan#553311") fails :shared_name("black-and-tan")
+  expect parse("tan, black, black and tan#553311") fails :shared_name("black and tan")
   expect parse("hidden#333333 > white") fails :shared_name("hidden")
 
   // With no patches of black and tan, the name is free.
