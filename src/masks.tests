@@ -1,3 +1,5 @@
+import ./samples { tricky_names }
+
 fn coats(rules: Str) -> Text {
   parsed = parse(rules)
   parsed.pairs()
@@ -54,6 +56,18 @@ test "no two coats can have the same name" {
   // With no patches of black and tan, the name is free.
   expect coats("T=black and tan#553311 > black > tan")
     == "TT black and tan, Tb black and tan, Tt black and tan, bb black, bt black, tt tan"
+}
+
+fn is_accepted(names: [Text]) -> Bool {
+  _ = parse(names.map(name => "{name}#808080").join(", ")) catch _ { return false }
+  true
+}
+
+// A student may name the colors of a patched coat in either order.
+test "whether names clash doesn't depend on the order that they're listed in" {
+  (one, other, third) = (each(tricky_names), each(tricky_names), each(tricky_names))
+  expect is_accepted([one, other, third]) == is_accepted([other, one, third])
+  expect is_accepted([one, other, third]) == is_accepted([one, third, other])
 }
 
 test "every letter that looks different can be used, but no more" {
