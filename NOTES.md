@@ -41,7 +41,7 @@
 - A version such as "black and tan" is written "black-and-tan" in the masking sentences, so that it
   doesn't read as two.
 - Rules are refused if two coats would have the same name, as in "black, tan, black and tan#553311",
-  or if a version is called "hidden".
+  whichever color of a patched coat is named first, or if a version is called "hidden".
 - Saving a seed again in the same folder replaces its three pages. If that fails partway, the sheet may
   be missing.
 - A page shrinks to fit A4 or US Letter for as long as it stays legible. After that it's larger than

@@ -1,7 +1,7 @@
 // The key's second page: everything that the coats imply about every hare.
 import ./chart { Chart }
 import ./family { HareId, Litter }
-import ./gene { Pair }
+import ./gene { Pair, hyphenated }
 import ./legend
 import ./page { Page }
 import ./pedigree
@@ -49,7 +49,7 @@ fn hidden_coats(shown: Chart, options: [List<Pair>]) -> List<Text> {
   for id, coat in shown.coats {
     if coat is not none { continue }
     coats = Set.of(options[id].map(pair => shown.gene.coat_of(pair))).into_list()
-    names = coats.map(each => shown.gene.hyphenated_coat_text(each))
+    names = coats.map(each => hyphenated(shown.gene.coat_text(each)))
     words = "{if names.size == 1 { "must" } else { "could" }} be {listed(names, "or")}"
     hares_by_coats.get_or_insert(words, []).push(id)
   }

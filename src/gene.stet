@@ -103,10 +103,8 @@ pub fn Gene.coat_text(self, coat: Coat) -> Text {
   }
 }
 
-// As in "black-and-white", which stays in one piece in a list.
-pub fn Gene.hyphenated_coat_text(self, coat: Coat) -> Text {
-  @coat_text(coat).replace(" and ", "-and-")
-}
+// Writes a coat's or a version's name as in "black-and-white", which stays in one piece in a list.
+pub fn hyphenated(name: Str) -> Text { name.replace(" and ", "-and-") }
 
 // The rule of inheritance: the young hare's pair is made of one of its mother's two copies and one
 // of its father's.

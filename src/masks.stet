@@ -1,7 +1,7 @@
 // Reads the teacher's masking rules, such as "black > brown > cream, white > cream", into a Gene.
 import unicode
 import ./colors
-import ./gene { Gene, Label, Pair, hidden_coat_text }
+import ./gene { Coat, Gene, Label, Pair, hidden_coat_text, hyphenated }
 
 pub type Mistake =
   | no_name
@@ -82,10 +82,20 @@ pub fn parse(rules: Str) -> Gene {
 fn check_coat_names(parsed: Gene) {
   var taken = Set.of([Text(hidden_coat_text)])
   for coat, _ in parsed.pairs_by_coat() {
-    if not taken.add(parsed.hyphenated_coat_text(coat)) {
-      fail Mistake.shared_name(parsed.coat_text(coat))
+    for name in names_for(parsed, coat) {
+      if not taken.add(hyphenated(name)) { fail Mistake.shared_name(name) }
     }
   }
+}
+
+// A student may give the colors of a patched coat in either order.
+fn names_for(parsed: Gene, coat: Coat) -> Set<Text> {
+  var names = Set.of([parsed.coat_text(coat)])
+  if coat is :patched(pair) {
+    names.add("{parsed.labels[pair.second].name} and {parsed.labels[pair.first].name}")
+  }
+
+  names
 }
 
 // Reads [LETTER=]NAME[#RRGGBB].

@@ -1,7 +1,7 @@
 // Puts the rules and the questions into English.
 import unicode
 import ./chart { Chart }
-import ./gene { Gene, Pair, Version }
+import ./gene { Gene, Pair, Version, hyphenated }
 import ./question { Question }
 
 // As in "a, b or c".
@@ -25,8 +25,8 @@ pub fn gene_text(coat_gene: Gene) -> Text {
   for masker in versions {
     masked = versions[masker + 1..].filter(other => coat_gene.masking.has(Pair(masker, other)))
     if masked.is_empty() { continue }
-    names = listed(masked.map(other => coat_gene.hyphenated_coat_text(:plain(other))), "and")
-    sentences.push("{capitalized(coat_gene.hyphenated_coat_text(:plain(masker)))} masks {names}.")
+    names = listed(masked.map(other => hyphenated(coat_gene.labels[other].name)), "and")
+    sentences.push("{capitalized(hyphenated(coat_gene.labels[masker].name))} masks {names}.")
   }
 
   if coat_gene.pairs().any(pair => coat_gene.coat_of(pair) is :patched(_)) {
