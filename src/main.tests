@@ -1,5 +1,5 @@
 // These tests run the real main on a simulated machine.
-import server/scenarios { CommandResult, main_host, read_file, run_command }
+import server/scenarios { CommandResult, check_concurrent, main_host, read_file, run_command }
 
 fn with_tool(scene: fn()) {
   scenarios.run(main, autostart: false, files: [("taken", "a file")], scene)
@@ -64,4 +64,8 @@ test "a failing disk never leaves a sheet beside another puzzle's key" with scen
       expect exit_code == 3
     }
   })
+}
+
+test "two runs at once never leave a sheet beside the other's key" with scenarios {
+  with_tool(() => check_concurrent("{small} --seed 7", "{small} --seed 7 --masks red,white"))
 }
