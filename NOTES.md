@@ -23,6 +23,7 @@
 8. The family is a tree, in which relatives never mate. Each mother is a doe and each father a buck.
 9. The sheet's sentences and legend give the teacher's masking rules, and no two coats share a name.
    No two versions have letters that look the same.
+10. A saved sheet is never left beside another puzzle's key.
 
 ## Other rules
 - A question asks for a hare's pair, for its hidden coat, or whether it has a copy of one version.
@@ -43,6 +44,6 @@
 - Rules are refused if two coats would have the same name, as in "black, tan, black and tan#553311",
   whichever color of a patched coat is named first, or if a version is called "hidden".
 - Saving a seed again in the same folder replaces its three pages. If that fails partway, the sheet may
-  be missing.
+  be missing. Runs that save in one folder take turns.
 - A page shrinks to fit A4 or US Letter for as long as it stays legible. After that it's larger than
   the paper.

@@ -39,6 +39,7 @@ const fresh_seeds = 1_000_000
 fn save(folder: Path, seed: Seed, pages: Pages) {
   name = "hares-{seed}"
   io.make_folders(folder)
+  _lock = io.lock("{folder}/")  // Runs take turns, or their pages could be mixed.
   io.remove("{folder}/{name}-sheet.svg")
   io.save("{folder}/{name}-key.svg", pages.key)
   io.save("{folder}/{name}-solved.svg", pages.solved)
