@@ -69,3 +69,13 @@ test "a failing disk never leaves a sheet beside another puzzle's key" with scen
 test "two runs at once never leave a sheet beside the other's key" with scenarios {
   with_tool(() => check_concurrent("{small} --seed 7", "{small} --seed 7 --masks red,white"))
 }
+
+test "a fresh puzzle doesn't replace one that happens to have its number" with scenarios {
+  with_tool(() => {
+    expect run_command("{small} --seed 7").exit_code == 0
+    earlier = read_file("hares-7-key.svg")
+    Random.below.answer_next(7)
+    expect run_command("{small} --masks red,white").exit_code == 0
+    expect read_file("hares-7-key.svg") == earlier
+  })
+}
