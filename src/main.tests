@@ -1,5 +1,7 @@
 // These tests run the real main on a simulated machine.
-import server/scenarios { CommandResult, check_concurrent, main_host, read_file, run_command }
+import server/scenarios {
+  CommandResult, check_concurrent, main_host, read_file, run_command, write_file,
+}
 
 fn with_tool(scene: fn()) {
   scenarios.run(main, autostart: false, files: [("taken", "a file")], scene)
@@ -77,5 +79,24 @@ test "a fresh puzzle doesn't replace one that happens to have its number" with s
     Random.below.answer_next(7)
     expect run_command("{small} --masks red,white").exit_code == 0
     expect read_file("hares-7-key.svg") == earlier
+  })
+}
+
+test "with no seed, a run adds three pages and changes no file" with scenarios {
+  with_tool(() => {
+    folder = each(".", "week2")
+    page = each("sheet", "key", "solved")
+    taken = 1 + each(0..3)
+    for seed in 0..taken { write_file("{folder}/hares-{seed}-{page}.svg", "kept") }
+    for seed in 0..=taken { Random.below.answer_next(seed) }
+
+    expect run_command("{small} --out {folder}").exit_code == 0
+    for name in ["sheet", "key", "solved"] {
+      expect read_file("{folder}/hares-{taken}-{name}.svg")?.starts_with("<svg ") == true
+      for seed in 0..taken {
+        kept: Text? = if name == page { "kept" } else { none }
+        expect read_file("{folder}/hares-{seed}-{name}.svg") == kept
+      }
+    }
   })
 }
