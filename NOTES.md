@@ -23,7 +23,7 @@
 8. The family is a tree, in which relatives never mate. Each mother is a doe and each father a buck.
 9. The sheet's sentences and legend give the teacher's masking rules, and no two coats share a name.
    No two versions have letters that look the same.
-10. A saved sheet is never left beside another puzzle's key.
+10. A saved sheet is never left beside another puzzle's key, and a run with no `--seed` replaces no file.
 
 ## Other rules
 - A question asks for a hare's pair, for its hidden coat, or whether it has a copy of one version.

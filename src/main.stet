@@ -34,17 +34,23 @@ data Pages { sheet: Text, key: Text, solved: Text }
 // A fresh seed is short enough to copy from a printed page.
 const fresh_seeds = 1_000_000
 
+// Returns false, and saves nothing, if the seed has a page there that it may not replace.
+//
 // The seed may have been used before with other options. The old sheet goes first and the new one
 // comes last, so that a failure never leaves a sheet beside the wrong key.
-fn save(folder: Path, seed: Seed, pages: Pages) {
+fn save(folder: Path, seed: Seed, pages: Pages, may_replace: Bool) -> Bool {
   name = "hares-{seed}"
   io.make_folders(folder)
   _lock = io.lock("{folder}/")  // Runs take turns, or their pages could be mixed.
+  is_taken = ["sheet", "key", "solved"].any(page => io.exists("{folder}/{name}-{page}.svg"))
+  if is_taken and not may_replace { return false }
+
   io.remove("{folder}/{name}-sheet.svg")
   io.save("{folder}/{name}-key.svg", pages.key)
   io.save("{folder}/{name}-solved.svg", pages.solved)
   io.save("{folder}/{name}-sheet.svg", pages.sheet)
   Console.print("For the class: {name}-sheet.svg\nFor you: {name}-key.svg and {name}-solved.svg")
+  true
 }
 
 // Rules that were accepted have no quote in them.
@@ -67,22 +73,28 @@ fn main() -> u8 {
     questions: options.questions,
   }
 
-  seed: Seed = options.seed else Random.below(fresh_seeds)
-  made = Puzzle(recipe, seed) catch e {
-    return report(
-      1,
-      "the families that were bred had at most {e.most.with_noun("question", "questions")} to ask, not {recipe.questions}. Try fewer --questions, more --generations or another --hide",
-    )
-  }
-
   folder: Path = if options.out is some(named) { named.path() } else { "." }
-  pages = Pages {
-    sheet: sheet.svg(made.chart, made.questions(), seed),
-    key: key.svg(made, seed, options.text(seed)),
-    solved: findings.svg(made.chart, made.questions(), seed),
+
+  // A fresh seed is drawn again if it turns out to be an earlier puzzle's.
+  loop {
+    seed: Seed = options.seed else Random.below(fresh_seeds)
+    made = Puzzle(recipe, seed) catch e {
+      return report(
+        1,
+        "the families that were bred had at most {e.most.with_noun("question", "questions")} to ask, not {recipe.questions}. Try fewer --questions, more --generations or another --hide",
+      )
+    }
+
+    pages = Pages {
+      sheet: sheet.svg(made.chart, made.questions(), seed),
+      key: key.svg(made, seed, options.text(seed)),
+      solved: findings.svg(made.chart, made.questions(), seed),
+    }
+
+    is_saved = save(folder, seed, pages, may_replace: options.seed is not none) catch e {
+      return report(3, "{e}")
+    }
+
+    if is_saved { return 0 }
   }
-
-  save(folder, seed, pages) catch e { return report(3, "{e}") }
-
-  0
 }
