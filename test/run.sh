@@ -26,6 +26,10 @@ expect_repeat --seed 1
 expect_repeat --seed 9 --generations 5 --questions 3 --hide 45 \
   --masks "M=Moon Lit#c8d0ff>dusk#554477>cream,early morning#ffddaa>cream,white>dusk,black>early morning"
 
+# A word processor pastes a line break as a vertical tab.
+expect_repeat --seed 1 --masks "$(printf 'black >\vwhite')"
+expect_repeat --seed 1 --masks="-ve#222222 > white"
+
 "$PROGRAM" --seed 2 --generations 100 --questions 50
 expect_answers 2 50
 
