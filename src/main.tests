@@ -1,4 +1,5 @@
 // These tests run the real main on a simulated machine.
+import shlex
 import server/scenarios {
   CommandResult, check_concurrent, main_host, read_file, run_command, write_file,
 }
@@ -99,4 +100,35 @@ test "with no seed, a run adds three pages and changes no file" with scenarios {
       }
     }
   })
+}
+
+// What a teacher would type from the last lines of the key.
+fn printed_options(saved_key: Str) -> Text {
+  (_, some(footer)) = saved_key.cut_text("To make this puzzle again: ") else panic("it's there")
+  rows = footer.split('>').map(piece => Text(piece.cut('<').0.trim()))
+  rows.join(" ").replace("&#39;", "'").replace("&gt;", ">")
+}
+
+fn expect_repeat(rules: Str) {
+  with_tool(() => {
+    expect run_command("{small} --seed 7 --masks={shlex.quote(rules)}").exit_code == 0
+    printed = printed_options(read_file("hares-7-key.svg") else panic("it was saved"))
+    expect printed.char_list().all(c => c == ' ' or not c.is_space())
+    expect run_command("{printed} --out again").exit_code == 0
+    for page in ["sheet", "key", "solved"] {
+      expect read_file("again/hares-7-{page}.svg") == read_file("hares-7-{page}.svg")
+    }
+  })
+}
+
+test "the key's options repeat the puzzle, whatever kind of space the rules have" with scenarios {
+  spaces =
+    List.filled_by(0x10000, n => u32(n)).filter_map(n => Char.of(n)).filter(c => c.is_space())
+  space = each(spaces)
+  expect_repeat("{space}black{space}>{space}white{space},{space}red{space}")
+}
+
+test "the key's options repeat the puzzle, whatever the rules start with" with scenarios {
+  start = each("", " ", "-", " -", "--", "2", "é", "B=", "B = -")
+  expect_repeat("{start}dusk#222222>white")
 }
