@@ -2,6 +2,7 @@
 import cli
 import io
 import system
+import unicode
 import ./breeding { Generations, Percent }
 import ./findings
 import ./key
@@ -53,10 +54,12 @@ fn save(folder: Path, seed: Seed, pages: Pages, may_replace: Bool) -> Bool {
   true
 }
 
-// Rules that were accepted have no quote in them.
+// Rules that were accepted have no quote in them. They may have spaces that a page can't show, or
+// start with a hyphen, which is only taken after an equals sign.
 fn Options.text(self, seed: Seed) -> Text {
   spaced = @masks.replace(">", " > ").replace(",", ", ")  // This lets a long line wrap.
-  "--seed {seed} --masks '{spaced}' --generations {@generations} --questions {@questions} --hide {@hide}"
+  rules = unicode.words(spaced).join(" ")
+  "--seed {seed} --masks='{rules}' --generations {@generations} --questions {@questions} --hide {@hide}"
 }
 
 fn report(exit_code: u8, message: Str) -> u8 {
