@@ -20,9 +20,11 @@ pub fn draw(shown: Chart, columns: [Int], solution: Solution, position: Size) ->
   litters = litters_used(hares, solution)
   members = Set.of(litters.flat_map(litter => litter.members())).into_list().sorted()
   top = hares.hares[members[0]].generation
-  widest = members.map(id => name_font.width_of(hares.name(id))).max() else 0
+  widest = members.map(id => name_font.width_of(hares.name(id))).max()
+    else panic("a solution uses a litter")
   column_width = max(widest + 8, 3 * radius).ceil_div(layout.slot)
   closer = closed_up(members.map(id => columns[id]))
+  rightmost = closer.values().max() else panic("a solution uses a litter")
 
   var centers = Map<HareId, Point>(), parts = List<Html>()
   for id in members {
@@ -37,7 +39,7 @@ pub fn draw(shown: Chart, columns: [Int], solution: Solution, position: Size) ->
 
   Picture {
     html: "{pedigree.family_lines(litters, centers, radius + 12)}{parts}",
-    width: ((closer.values().max() else 0) + layout.slot) * column_width,
+    width: (rightmost + layout.slot) * column_width,
     height: centers[members[members.size - 1]].y + radius + 18,
   }
 }

@@ -21,7 +21,7 @@ pub fn svg(made: Puzzle, seed: Int, options: Str) -> Text {
   columns = layout.columns(shown.family)
   var pictures = List<Picture>()
   for at, solution in made.solutions { pictures.push(excerpt.draw(shown, columns, solution, at)) }
-  picture_width = pictures.map(picture => picture.width).max() else 0
+  picture_width = pictures.map(picture => picture.width).max() else panic("a puzzle has a question")
 
   var key = Page("Key to puzzle {seed}", indent + least_text_width + gutter + picture_width)
   key.add_paragraph(wording.gene_text(shown.gene))

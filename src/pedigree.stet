@@ -28,7 +28,8 @@ pub fn add_to(edit sheet: Page, shown: Chart, asked: [HareId], notes: [Text] = [
   roomy = min(furthest_neighbors / layout.slot, sheet.room() / column_count(columns))
   column_width = max(least_column_width(shown), roomy)
   left = (sheet.room() - column_width * (column_count(columns) - layout.slot)) / 2
-  caption_rows = shown.family.ids().map(id => caption(shown, id).size).max() else 0
+  caption_rows =
+    shown.family.ids().map(id => caption(shown, id).size).max() else panic("a family has a founder")
   below_caption = radius + 22 + caption_rows * small_font.line_height()
   below_center = below_caption + if notes.is_empty() { 0 } else { note_font.line_height() }
   row_height = below_center + radius + 34

@@ -109,7 +109,7 @@ fn is_same_kind(one: Ask, other: Ask) -> Bool {
 // Good questions count for most, and a colorful chart helps.
 fn Puzzle.interest(self) -> Int {
   var total = 3 * Set.of(@chart.coats.filter_map(coat => coat)).size
-  count = QuestionCount.of(@solutions.size) else return total
+  count = QuestionCount.of(@solutions.size) else panic("a candidate has all its questions")
   for at, solution in @solutions { total += appeal(solution, @solutions[..at], count) }
   total
 }
