@@ -6,6 +6,18 @@
 - **Does masking carry over?** Here it does: if black masks brown and brown masks cream, then black
   masks cream. So a circle, in which a version would mask itself, is refused.
 - **May relatives breed with each other?** Here they don't. Every mate comes from outside the family.
+- **Should the sheet show its seed?** It does, so that it can be matched with its key. A student who has
+  the program can then make the key: with the usual options, `--seed N` is all it takes. The other way
+  is a number that only matches the pages, with a seed that's too long to guess and is only on the key.
+- **Should saving a seed again replace its pages?** It does, even with other options, so two different
+  sheets can both say "Puzzle 7". The other way is to refuse, unless the teacher asks to replace them.
+- **Should a long page be split for printing?** It's one picture, so a browser cuts it wherever the
+  paper ends. The key needs a second sheet of paper from about ten questions.
+- **Should `--generations` have a limit?** It has none, and the time grows with its square: 300 take
+  about 20 seconds, so a slip such as 4444 would run for about an hour.
+- **May a student guess from the kind of question?** With "black > white", BB can never be proved, so
+  the pair of a black hare that's asked about is always Bw. The other way is to allow "can't be told"
+  as an answer, which the spec seems to rule out.
 
 ## Rules that must always hold
 1. Every young hare gets exactly one copy of the gene from each parent, and every coat on the chart
@@ -16,8 +28,8 @@
    coats.
 4. The key never treats a likely ratio in a litter as proof. What's possible is never ruled out,
    however unlikely it is.
-5. The key says all that the coats imply: a pair that it lists for a hare is one that the hare could
-   really have.
+5. The solved page says all that the coats imply: a pair that it lists for a hare is one that the hare
+   could really have.
 6. The sheet gives away no hidden coat and no answer.
 7. The same seed and options make the same sheet and key.
 8. The family is a tree, in which relatives never mate. Each mother is a doe and each father a buck.

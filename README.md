@@ -14,7 +14,8 @@ That saves three SVG pages, which a browser can show and print:
 | hares-1-key.svg | Each answer, the relatives whose coats settle it, and the reasoning |
 | hares-1-solved.svg | All that the coats imply about every hare, and what stays open |
 
-Leave out `--seed` for a fresh puzzle. The key prints the options that make it again.
+Leave out `--seed` for a fresh puzzle, which never replaces an earlier one. The key prints the options
+that make it again. The sheet shows the seed, so a student who has this program could make the key.
 
 ## Your own gene
 
@@ -28,7 +29,8 @@ which common color names don't need. `--help` lists the options and their defaul
 
 The exit code is 1 if no family had enough questions to ask, 2 for a mistake in the options, and 3 if
 a page couldn't be saved. A usual puzzle takes a moment. One with 300 generations, or with 51
-versions, takes roughly 20 seconds.
+versions, takes 20 to 40 seconds, and finding that there aren't enough questions can take ten times
+as long as making a puzzle.
 
 ## What's proved
 
@@ -55,8 +57,10 @@ them, package.stet lets only src/main.stet read the clock or fresh random number
 that it finds, and the program stops before saving anything if they don't settle the question.
 
 **Only tested:** reading `--masks`, finding a puzzle at all, the layout, the wording and the drawing,
-that the sheet gives nothing away, that a seed repeats, and that a failed save never leaves a sheet
-beside the wrong key. The solver is also compared with a list of every history of some small families.
+that each question is about a different hare and needs a relative's coat, that the reasoning has no
+idle step, that the sheet gives nothing away, and that a seed repeats. Saving is only tested too: a
+fresh puzzle replaces no file, and neither a failed save nor two runs at once leave a sheet beside the
+wrong key. The solver is also compared with a list of every history of some small families.
 
 test/student.py reads the saved pages of over 200 puzzles, with genes of two to seven versions, as a
 student would. It checks the sheet's sentences and legend against the teacher's rules, and solves the
