@@ -1,23 +1,12 @@
 # Notes
 
 ## Open questions about the spec
-- **What does a hare look like when neither of its versions masks the other?** The spec doesn't say.
-  Here both show, as patches.
-- **Does masking carry over?** Here it does: if black masks brown and brown masks cream, then black
-  masks cream. So a circle, in which a version would mask itself, is refused.
-- **May relatives breed with each other?** Here they don't. Every mate comes from outside the family.
-- **Should the sheet show its seed?** It does, so that it can be matched with its key. A student who has
-  the program can then make the key: with the usual options, `--seed N` is all it takes. The other way
-  is a number that only matches the pages, with a seed that's too long to guess and is only on the key.
 - **Should saving a seed again replace its pages?** It does, even with other options, so two different
   sheets can both say "Puzzle 7". The other way is to refuse, unless the teacher asks to replace them.
 - **Should a long page be split for printing?** It's one picture, so a browser cuts it wherever the
   paper ends. The key needs a second sheet of paper from about ten questions.
 - **Should `--generations` have a limit?** It has none, and the time grows with its square: 300 take
   about 20 seconds, so a slip such as 4444 would run for about an hour.
-- **May a student guess from the kind of question?** With "black > white", BB can never be proved, so
-  the pair of a black hare that's asked about is always Bw. The other way is to allow "can't be told"
-  as an answer, which the spec seems to rule out.
 
 ## Rules that must always hold
 1. Every young hare gets exactly one copy of the gene from each parent, and every coat on the chart
@@ -39,6 +28,9 @@
 
 ## Other rules
 - A question asks for a hare's pair, for its hidden coat, or whether it has a copy of one version.
+- "Can't be told" is never an answer.
+- Masking carries over: if black masks brown and brown masks cream, then black masks cream. So a
+  circle, in which a version would mask itself, is refused.
 - Each question is about a different hare, needs at least one relative's coat, and can be solved by
   handing clues between parents and young a few times. Those with the fewest steps come first.
 - A solution has no idle step, but it isn't always the shortest one, or the only one.
