@@ -25,6 +25,8 @@
 9. The sheet's sentences and legend give the teacher's masking rules, and no two coats share a name.
    No two versions have letters that look the same.
 10. A saved sheet is never left beside another puzzle's key, and a run with no `--seed` replaces no file.
+11. Everything on a page can be read. Nothing is off the page, no text overlaps other text, and no
+    picture covers text.
 
 ## Other rules
 - A question asks for a hare's pair, for its hidden coat, or whether it has a copy of one version.

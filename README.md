@@ -65,5 +65,8 @@ wrong key. The solver is also compared with a list of every history of some smal
 test/student.py reads the saved pages of over 200 puzzles, with genes of two to seven versions, as a
 student would. It checks the sheet's sentences and legend against the teacher's rules, and solves the
 chart by another method. Then it checks each sentence of the key's reasoning, each small picture and
-each line of the solved page. It reads the SVG and doesn't render it, so it wouldn't notice text that
-overlaps, or a hare that runs off the page.
+each line of the solved page.
+
+test/readable.py measures those pages, and those of some very large puzzles, with Helvetica's real
+widths. Everything has to be on the page, no text may overlap other text, and no picture or line may
+cover text. It knows only the letters A to Z, with or without accents.

@@ -8,6 +8,7 @@ import subprocess
 import xml.etree.ElementTree as ElementTree
 
 import genes
+import readable
 import reasons
 from reading import SVG, capitalized, fur_colors, items, position, prose, read_litters, role
 
@@ -268,6 +269,9 @@ def check(gene, seed, options):
         check=True, stdout=subprocess.DEVNULL)
     sheet, key, solved = (
         ElementTree.parse(f"hares-{seed}-{page}.svg").getroot() for page in ("sheet", "key", "solved"))
+    for page in sheet, key, solved:
+        readable.check(page)
+
     _, introduction, legend, _, _, family, *_ = sheet.findall(SVG + "g")
     sentences = prose(introduction).removeprefix(
         "Every hare has two copies of the coat gene, one from its mother and one from its father. ")
