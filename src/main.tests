@@ -51,6 +51,13 @@ test "each failure has a message and an exit code" with scenarios {
   })
 }
 
+test "more than 100 generations are refused, with the limit" with scenarios {
+  with_tool(() => {
+    ran = run_command("--seed 1 --generations 101")
+    expect ran.exit_code == 2 and ran.stdout == "" and ran.stderr.contains("100")
+  })
+}
+
 test "a failing disk never leaves a sheet beside another puzzle's key" with scenarios {
   with_tool(() => {
     (earlier, later) = ("{small} --seed 7", "{small} --seed 7 --masks red,white")
