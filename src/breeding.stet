@@ -68,7 +68,7 @@ pub fn hide_coats(
 ) -> Chart {
   proved require is_inherited(coat_gene, hares, history)
   claim fits(result, history)
-  claim identical(result.gene, coat_gene)
+  claim identical(result.gene, coat_gene) and identical(result.family, hares)
 
   hidden = Set.of(rng.sample(hares.ids(), (history.size * share + 50) / 100))
   var coats = List<Coat?>()

@@ -19,6 +19,10 @@ pub type Puzzle {
   // The chart is one that could really happen.
   claim fits(@chart, @history)
 
+  // No family has more than 100 generations. A deeper one would take so long that it seemed to
+  // hang.
+  claim every hare in @chart.family.hares { hare.generation < 100 }
+
   // All consistent family histories agree on each answer.
   claim every solution in @solutions {
     every other: List<Pair> {
