@@ -5,8 +5,6 @@
   sheets can both say "Puzzle 7". The other way is to refuse, unless the teacher asks to replace them.
 - **Should a long page be split for printing?** It's one picture, so a browser cuts it wherever the
   paper ends. The key needs a second sheet of paper from about ten questions.
-- **Should `--generations` have a limit?** It has none, and the time grows with its square: 300 take
-  about 20 seconds, so a slip such as 4444 would run for about an hour.
 
 ## Rules that must always hold
 1. Every young hare gets exactly one copy of the gene from each parent, and every coat on the chart

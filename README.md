@@ -28,9 +28,9 @@ the other, it has patches of both. `B=` chooses a version's letter, and `#c8d0ff
 which common color names don't need. `--help` lists the options and their defaults.
 
 The exit code is 1 if no family had enough questions to ask, 2 for a mistake in the options, and 3 if
-a page couldn't be saved. A usual puzzle takes a moment. One with 300 generations, or with 51
-versions, takes 20 to 40 seconds, and finding that there aren't enough questions can take ten times
-as long as making a puzzle.
+a page couldn't be saved. A usual puzzle takes a moment. `--generations` can be at most 100, which
+takes a few seconds. A gene with 51 versions takes 20 to 40 seconds, and finding that there aren't
+enough questions can take ten times as long as making a puzzle.
 
 ## What's proved
 
@@ -47,7 +47,7 @@ each parent, and each coat that's shown is the right one. For every puzzle that 
 - The pairs that are worked out for the solved chart are exactly those that each hare has in some
   history that fits. Nothing possible is ruled out, and nothing impossible is left open.
 - The legend has every pair, under the coat that it gives and no other.
-- There are as many questions as you asked for.
+- There are as many questions as you asked for, and at most 100 generations.
 
 The proofs start once `--masks` has been read, and stop at the puzzle's data, before it's put into
 words and pictures. They don't say that the program finishes, or that it never crashes. Apart from

@@ -4,7 +4,8 @@ import ./chart { Chart, fits, is_inherited, is_inherited_by }
 import ./family { Family, Sex, has_litter }
 import ./gene { Coat, Gene, Pair, Version }
 
-pub type Generations = Int where it >= 2, "has to be at least 2"
+// The time that a puzzle takes grows with the square of its generations.
+pub type Generations = Int where 2 <= it <= 100, "has to be from 2 to 100"
 pub type Percent = Int where 0 <= it <= 100, "has to be from 0 to 100"
 
 // With these, a chart keeps to about the width of a page.

@@ -19,7 +19,7 @@ type Seed = Int where it >= 0, "can't be negative"
 // To choose a version's letter and color, write it as in M=moonlit#c8d0ff.
 data Options {
   masks: Text = "black > brown > cream",  // which versions mask which
-  generations: Generations = 4,           // how many generations to breed
+  generations: Generations = 4,           // how many generations to breed, up to 100
   questions: QuestionCount = 6,           // how many questions to ask
   hide: Percent = 30,                     // how many of the coats to hide
   seed: Seed?,                            // the puzzle's number, to make the same one again
