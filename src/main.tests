@@ -80,6 +80,21 @@ test "two runs at once never leave a sheet beside the other's key" with scenario
   with_tool(() => check_concurrent("{small} --seed 7", "{small} --seed 7 --masks red,white"))
 }
 
+test "using a seed again with other options keeps the first puzzle" with scenarios {
+  with_tool(() => {
+    saved = CommandResult {
+      stdout: "For the class: hares-1-sheet.svg\nFor you: hares-1-key.svg and hares-1-solved.svg\n",
+    }
+
+    expect run_command("--seed 1") == saved
+    earlier = read_file("hares-1-key.svg")
+    ran = run_command("--seed 1 --masks 'black > white'")
+    expect ran.exit_code == 3 and ran.stdout == "" and ran.stderr.contains("--replace")
+    expect read_file("hares-1-key.svg") == earlier
+    expect run_command("--seed 1") == saved
+  })
+}
+
 test "a fresh puzzle doesn't replace one that happens to have its number" with scenarios {
   with_tool(() => {
     expect run_command("{small} --seed 7").exit_code == 0
