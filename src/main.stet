@@ -24,11 +24,22 @@ data Options {
   hide: Percent = 30,                     // how many of the coats to hide
   seed: Seed?,                            // the puzzle's number, to make the same one again
   out: cli.File?,                         // where to save it, if not in this folder
+  replace: Bool,                          // replace a saved puzzle that has the same --seed
 }
 
 Options is cli.Cli {
   masks as "--masks RULES", hide as "--hide PERCENT", out as "-o --out FOLDER"
 }
+
+spec fn was_asked_to_replace() -> Bool {
+  any cli.read<Options>(_, _, _, _, _) returned options {
+    options.replace and options.seed is not none
+  }
+}
+
+// No file is lost or changed unless the teacher gives both --seed and --replace.
+claim before io.remove(_, _) { was_asked_to_replace() }
+claim never uses files except [files.read, io.make_folders, io.lock, io.sync, io.save_new, io.remove]
 
 data Pages { sheet: Text, key: Text, solved: Text }
 

@@ -1,7 +1,7 @@
 // These tests run the real main on a simulated machine.
 import shlex
 import server/scenarios {
-  CommandResult, check_concurrent, main_host, read_file, run_command, write_file,
+  CommandResult, check_concurrent, main_host, read_file, remove_file, run_command, write_file,
 }
 
 fn with_tool(scene: fn()) {
@@ -12,6 +12,25 @@ const small = "--generations 3 --questions 2"
 
 fn refused(exit_code: u8, message: Str) -> CommandResult {
   CommandResult { exit_code, stderr: "hares: {message}\n" }
+}
+
+// Returns each file's name and contents.
+fn files_in(folder: Str) -> Map<Text, Text> {
+  var files = Map<Text, Text>()
+  for path in main_host().edit_disk(disk => disk.files.keys()) {
+    name = path.strip_prefix("{folder}/") else continue
+    files[name] = read_file(path) else panic("it's listed")
+  }
+
+  files
+}
+
+// Returns the pages that these options save in an empty folder.
+fn pages_of(options: Str) -> Map<Text, Text> {
+  expect run_command("{options} --out empty").exit_code == 0
+  pages = files_in("empty")
+  for name, _ in pages { remove_file("empty/{name}") }
+  pages
 }
 
 test "the same seed saves the same puzzle" with scenarios {
@@ -92,6 +111,33 @@ test "using a seed again with other options keeps the first puzzle" with scenari
     expect ran.exit_code == 3 and ran.stdout == "" and ran.stderr.contains("--replace")
     expect read_file("hares-1-key.svg") == earlier
     expect run_command("--seed 1") == saved
+  })
+}
+
+type PageState = missing | same | altered | emptied
+
+test "a named seed restores its missing pages, unless any page differs" with scenarios {
+  with_tool(() => {
+    options = "{small} --seed 7"
+    pages = pages_of(options)
+    for name, svg in pages {
+      match each(PageState.all) {
+        :missing => {}
+        :same => write_file("class/{name}", svg)
+        :altered => write_file("class/{name}", svg.replace("</svg>", "</SVG>"))
+        :emptied => write_file("class/{name}", "")
+      }
+    }
+
+    earlier = files_in("class")
+    differing = earlier.keys().filter(name => earlier[name] != pages[name])
+    ran = run_command("{options} --out class")
+    if differing.is_empty() {
+      expect ran.exit_code == 0 and files_in("class") == pages
+    } else {
+      expect ran.exit_code == 3 and ran.stdout == "" and files_in("class") == earlier
+      expect ran.stderr.contains("--replace") and differing.any(name => ran.stderr.contains(name))
+    }
   })
 }
 
