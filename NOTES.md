@@ -1,8 +1,6 @@
 # Notes
 
 ## Open questions about the spec
-- **Should saving a seed again replace its pages?** It does, even with other options, so two different
-  sheets can both say "Puzzle 7". The other way is to refuse, unless the teacher asks to replace them.
 - **Should a long page be split for printing?** It's one picture, so a browser cuts it wherever the
   paper ends. The key needs a second sheet of paper from about ten questions.
 
@@ -22,7 +20,8 @@
 8. The family is a tree, in which relatives never mate. Each mother is a doe and each father a buck.
 9. The sheet's sentences and legend give the teacher's masking rules, and no two coats share a name.
    No two versions have letters that look the same.
-10. A saved sheet is never left beside another puzzle's key, and a run with no `--seed` replaces no file.
+10. No saved page is lost or changed unless both `--seed` and `--replace` are given, and a sheet is
+    never left beside a page of another puzzle's key.
 11. Everything on a page can be read. Nothing is off the page, no text overlaps other text, and no
     picture covers text.
 
@@ -47,7 +46,7 @@
   doesn't read as two.
 - Rules are refused if two coats would have the same name, as in "black, tan, black and tan#553311",
   whichever color of a patched coat is named first, or if a version is called "hidden".
-- Saving a seed again in the same folder replaces its three pages. If that fails partway, the sheet may
-  be missing. Runs that save in one folder take turns.
+- `--replace` removes all of the old pages before it saves any. If a save fails partway, some pages are
+  missing, and the same command finishes the job. Runs that save in one folder take turns.
 - A page shrinks to fit A4 or US Letter for as long as it stays legible. After that it's larger than
   the paper.

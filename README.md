@@ -17,6 +17,10 @@ That saves three SVG pages, which a browser can show and print:
 Leave out `--seed` for a fresh puzzle, which never replaces an earlier one. The key prints the options
 that make it again. The sheet shows the seed, so a student who has this program could make the key.
 
+Making the very same pages again restores any that are missing. But if the folder has any other page
+with that number, even one that you edited, the run changes nothing and names that file. Add
+`--replace` to put the new puzzle in the old one's place. Without `--seed`, it has no effect.
+
 ## Your own gene
 
     out/hares --masks "B=black > b=white" --generations 3 --questions 4
@@ -28,7 +32,7 @@ the other, it has patches of both. `B=` chooses a version's letter, and `#c8d0ff
 which common color names don't need. `--help` lists the options and their defaults.
 
 The exit code is 1 if no family had enough questions to ask, 2 for a mistake in the options, and 3 if
-a page couldn't be saved. A usual puzzle takes a moment. `--generations` can be at most 100, which
+a page couldn't be saved, or another is in the way. A usual puzzle takes a moment. `--generations` can be at most 100, which
 takes a few seconds. A gene with 51 versions takes 20 to 40 seconds, and finding that there aren't
 enough questions can take ten times as long as making a puzzle.
 
@@ -49,7 +53,10 @@ each parent, and each coat that's shown is the right one. For every puzzle that 
 - The legend has every pair, under the coat that it gives and no other.
 - There are as many questions as you asked for, and at most 100 generations.
 
-The proofs start once `--masks` has been read, and stop at the puzzle's data, before it's put into
+It's also proved that the program never writes over a file, and removes none unless you give both
+`--seed` and `--replace`.
+
+The proofs about puzzles start once `--masks` has been read, and stop at the puzzle's data, before it's put into
 words and pictures. They don't say that the program finishes, or that it never crashes. Apart from
 them, package.stet lets only src/main.stet read the clock or fresh random numbers.
 
@@ -58,9 +65,9 @@ that it finds, and the program stops before saving anything if they don't settle
 
 **Only tested:** reading `--masks`, finding a puzzle at all, the layout, the wording and the drawing,
 that each question is about a different hare and needs a relative's coat, that the reasoning has no
-idle step, that the sheet gives nothing away, and that a seed repeats. Saving is only tested too: a
-fresh puzzle replaces no file, and neither a failed save nor two runs at once leave a sheet beside the
-wrong key. The solver is also compared with a list of every history of some small families.
+idle step, that the sheet gives nothing away, and that a seed repeats. The rest of saving is only
+tested too: which pages are refused, restored or removed, and that no failed save, power cut or second
+run at once leaves a sheet beside the wrong key. The solver is also compared with a list of every history of some small families.
 
 test/student.py reads the saved pages of over 200 puzzles, with genes of two to seven versions, as a
 student would. It checks the sheet's sentences and legend against the teacher's rules, and solves the

@@ -39,30 +39,66 @@ spec fn was_asked_to_replace() -> Bool {
 
 // No file is lost or changed unless the teacher gives both --seed and --replace.
 claim before io.remove(_, _) { was_asked_to_replace() }
-claim never uses files except [files.read, io.make_folders, io.lock, io.sync, io.save_new, io.remove]
+
+claim never uses files except [
+  files.read,
+  io.make_folders,
+  io.lock,
+  io.sync,
+  io.save_new,
+  io.remove,
+]
 
 data Pages { sheet: Text, key: Text, solved: Text }
 
 // A fresh seed is short enough to copy from a printed page.
 const fresh_seeds = 1_000_000
 
-// Returns false, and saves nothing, if the seed has a page there that it may not replace.
+// What a run does if the folder already has pages with its number.
+type IfTaken = draw_again | keep | replace
+
+// The folder has a page with this run's number, which isn't one that this run would save.
+data OtherPage { name: Text }
+
+fn Options.if_taken(self) -> IfTaken {
+  if @seed is none { :draw_again } else if @replace { :replace } else { :keep }
+}
+
+// Returns false, and saves nothing, if the seed has to be drawn again.
 //
-// The seed may have been used before with other options. The old sheet goes first and the new one
-// comes last, so that a failure never leaves a sheet beside the wrong key.
-fn save(folder: Path, seed: Seed, pages: Pages, may_replace: Bool) -> Bool {
-  name = "hares-{seed}"
+// All of the old pages go before any new one comes, so that a failure never mixes two puzzles. The
+// sheet goes first and comes last, so that a failure never takes its key from it.
+fn save(folder: Path, seed: Seed, pages: Pages, if_taken: IfTaken) -> Bool {
+  stem = "hares-{seed}"
+  files = Map.of_pairs([
+    ("{stem}-key.svg", pages.key),
+    ("{stem}-solved.svg", pages.solved),
+    ("{stem}-sheet.svg", pages.sheet),
+  ])
+
   io.make_folders(folder)
   _lock = io.lock("{folder}/")  // Runs take turns, or their pages could be mixed.
-  is_taken = ["sheet", "key", "solved"].any(page => io.exists("{folder}/{name}-{page}.svg"))
-  if is_taken and not may_replace { return false }
+  io.sync(folder)               // This run may build on what an interrupted one left.
+  found = files.keys().filter(name => io.exists("{folder}/{name}"))
+  for name in reverse found {
+    match if_taken {
+      :draw_again => return false
+      :keep => if not has_contents("{folder}/{name}", files[name]) { fail OtherPage { name } }
+      :replace => io.remove("{folder}/{name}")
+    }
+  }
 
-  io.remove("{folder}/{name}-sheet.svg")
-  io.save("{folder}/{name}-key.svg", pages.key)
-  io.save("{folder}/{name}-solved.svg", pages.solved)
-  io.save("{folder}/{name}-sheet.svg", pages.sheet)
-  Console.print("For the class: {name}-sheet.svg\nFor you: {name}-key.svg and {name}-solved.svg")
+  for name, svg in files {
+    if not io.exists("{folder}/{name}") { io.save_new("{folder}/{name}", svg) }
+  }
+
+  Console.print("For the class: {stem}-sheet.svg\nFor you: {stem}-key.svg and {stem}-solved.svg")
   true
+}
+
+fn has_contents(path: Path, svg: Str) -> Bool {
+  found = io.stat(path) else return false  // It's a link that leads nowhere.
+  found.kind is :file and found.size == svg.size and io.read(path) == svg.bytes
 }
 
 // Rules that were accepted have no quote in them. They may have spaces that a page can't show, or
@@ -105,8 +141,11 @@ fn main() -> u8 {
       solved: findings.svg(made.chart, made.questions(), seed),
     }
 
-    is_saved = save(folder, seed, pages, may_replace: options.seed is not none) catch e {
-      return report(3, "{e}")
+    is_saved = save(folder, seed, pages, options.if_taken()) catch e {
+      return report(3, match e {
+        OtherPage(other) => "{other.name} is already there, and isn't a page of this puzzle, so nothing was saved. Use another --seed or --out, or add --replace to replace the old puzzle"
+        io.Error(problem) => "{problem}"
+      })
     }
 
     if is_saved { return 0 }

@@ -1,7 +1,8 @@
 // These tests run the real main on a simulated machine.
 import shlex
 import server/scenarios {
-  CommandResult, check_concurrent, main_host, read_file, remove_file, run_command, write_file,
+  CommandResult, check_all_or_nothing, check_concurrent, main_host, read_file, remove_file,
+  run_command, write_file,
 }
 
 fn with_tool(scene: fn()) {
@@ -79,7 +80,7 @@ test "more than 100 generations are refused, with the limit" with scenarios {
 
 test "a failing disk never leaves a sheet beside another puzzle's key" with scenarios {
   with_tool(() => {
-    (earlier, later) = ("{small} --seed 7", "{small} --seed 7 --masks red,white")
+    (earlier, later) = ("{small} --seed 7", "{small} --seed 7 --masks red,white --replace")
     expect run_command(earlier).exit_code == 0
     changes_that_work = each(0..20)
     main_host().edit_disk(disk => { disk.failing_changes = [changes_that_work] })
@@ -95,8 +96,39 @@ test "a failing disk never leaves a sheet beside another puzzle's key" with scen
   })
 }
 
+// A save that was killed may leave a hidden file.
+fn pages_in(folder: Str) -> Map<Text, Text> {
+  var pages = files_in(folder)
+  pages.retain((name, _) => not name.starts_with("."))
+  pages
+}
+
+test "whatever stops --replace, the pages are one puzzle's, and a rerun finishes" with scenarios {
+  with_tool(() => {
+    (earlier, later) = ("{small} --seed 7", "{small} --seed 7 --masks red,white")
+    puzzles = [pages_of(earlier), pages_of(later)]
+    expect run_command("{earlier} --out class").exit_code == 0
+    simulate(() => { _ = run_command("{later} --replace --out class") })
+
+    left = pages_in("class")
+    expect puzzles.any(pages => left.all((name, svg) => pages.get(name) == svg))
+    expect not left.has("hares-7-sheet.svg") or puzzles.has(left)
+    expect run_command("{later} --replace --out class").exit_code == 0
+    expect pages_in("class") == puzzles[1]
+  })
+}
+
+test "a missing page is restored for good, and the others are never lost" with scenarios {
+  with_tool(() => {
+    expect run_command("{small} --seed 7").exit_code == 0
+    remove_file("hares-7-key.svg")
+    check_all_or_nothing("{small} --seed 7")
+  })
+}
+
 test "two runs at once never leave a sheet beside the other's key" with scenarios {
-  with_tool(() => check_concurrent("{small} --seed 7", "{small} --seed 7 --masks red,white"))
+  options = "{small} --seed 7 {each("", "--replace")}"
+  with_tool(() => check_concurrent(options, "{options} --masks red,white"))
 }
 
 test "using a seed again with other options keeps the first puzzle" with scenarios {
@@ -141,6 +173,16 @@ test "a named seed restores its missing pages, unless any page differs" with sce
   })
 }
 
+test "--replace saves the same pages as a run in an empty folder" with scenarios {
+  with_tool(() => {
+    expect run_command("{small} --seed 7 --out class").exit_code == 0
+    later = "{small} --seed 7 {each("", "--masks red,white")}"
+    expect run_command("{later} --replace --out class").exit_code == 0
+    expect files_in("class") == pages_of(later)
+    expect files_in("class").all((_, svg) => not svg.contains("replace"))
+  })
+}
+
 test "a fresh puzzle doesn't replace one that happens to have its number" with scenarios {
   with_tool(() => {
     expect run_command("{small} --seed 7").exit_code == 0
@@ -159,7 +201,7 @@ test "with no seed, a run adds three pages and changes no file" with scenarios {
     for seed in 0..taken { write_file("{folder}/hares-{seed}-{page}.svg", "kept") }
     for seed in 0..=taken { Random.below.answer_next(seed) }
 
-    expect run_command("{small} --out {folder}").exit_code == 0
+    expect run_command("{small} --out {folder} {each("", "--replace")}").exit_code == 0
     for name in ["sheet", "key", "solved"] {
       expect read_file("{folder}/hares-{taken}-{name}.svg")?.starts_with("<svg ") == true
       for seed in 0..taken {

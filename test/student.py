@@ -265,7 +265,7 @@ def check_example(chart, options, words):
 def check(gene, seed, options):
     print(gene.rules, seed, options)
     subprocess.run(
-        [os.environ["PROGRAM"], "--masks", gene.rules, "--seed", str(seed), *options.split()],
+        [os.environ["PROGRAM"], "--masks", gene.rules, "--seed", str(seed), "--replace", *options.split()],
         check=True, stdout=subprocess.DEVNULL)
     sheet, key, solved = (
         ElementTree.parse(f"hares-{seed}-{page}.svg").getroot() for page in ("sheet", "key", "solved"))
