@@ -31,6 +31,21 @@ expect_repeat --seed 9 --generations 5 --questions 3 --hide 45 \
 expect_repeat --seed 1 --masks "$(printf 'black >\vwhite')"
 expect_repeat --seed 1 --masks="-ve#222222 > white"
 
+# Expects the run to list these pages for the teacher, and to leave just them and the sheet.
+expect_pages() {
+  seed=$1 listed=$2
+  shift 2
+  test "$("$PROGRAM" --seed "$seed" "$@" --out "pages-$seed")" = "For the class: hares-$seed-sheet.svg
+For you: $listed"
+  test "$(ls "pages-$seed" | sort)" = "$(echo "hares-$seed-sheet.svg $listed" | grep -o 'hares[^ ,]*' | sort)"
+}
+
+expect_pages 3 "hares-3-key.svg, hares-3-key-2.svg and hares-3-solved.svg" --generations 6 --questions 12
+expect_pages 3 "hares-3-key.svg and hares-3-solved.svg" --replace
+expect_pages 3 "hares-3-key.svg and hares-3-solved.svg"
+expect_pages 4 "hares-4-key.svg, hares-4-key-2.svg, hares-4-key-3.svg and hares-4-solved.svg" \
+  --generations 8 --questions 20
+
 "$PROGRAM" --seed 2 --generations 100 --questions 50
 expect_answers 2 50
 
