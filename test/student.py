@@ -1,6 +1,7 @@
 #!/usr/bin/env python3
 """Reads saved puzzles from their pictures, as a student would, and solves them independently."""
 import functools
+import glob
 import itertools
 import os
 import re
@@ -8,6 +9,7 @@ import subprocess
 import xml.etree.ElementTree as ElementTree
 
 import genes
+import paper
 import readable
 import reasons
 from reading import SVG, capitalized, fur_colors, items, position, prose, read_litters, role
@@ -264,12 +266,13 @@ def check_example(chart, options, words):
 
 def check(gene, seed, options):
     print(gene.rules, seed, options)
-    subprocess.run(
+    printed = subprocess.run(
         [os.environ["PROGRAM"], "--masks", gene.rules, "--seed", str(seed), "--replace", *options.split()],
-        check=True, stdout=subprocess.DEVNULL)
-    sheet, key, solved = (
-        ElementTree.parse(f"hares-{seed}-{page}.svg").getroot() for page in ("sheet", "key", "solved"))
-    for page in sheet, key, solved:
+        check=True, stdout=subprocess.PIPE, text=True).stdout
+    names = re.findall(r"hares\S+svg", printed)
+    assert sorted(names) == sorted(glob.glob(f"hares-{seed}-*"))
+    sheet, *key, solved = (ElementTree.parse(name).getroot() for name in names)
+    for page in sheet, *key, solved:
         readable.check(page)
 
     _, introduction, legend, _, _, family, *_ = sheet.findall(SVG + "g")
@@ -283,7 +286,7 @@ def check(gene, seed, options):
     check_sheet(sheet, chart, questions, seed)
     check_options(chart, options)
 
-    keys_sentences, _, *entries, _ = key.findall(SVG + "g")
+    keys_sentences, _, *entries, _ = paper.check_key(key, seed)
     assert prose(keys_sentences) == sentences
     for number, (question, entry) in enumerate(zip(questions, entries, strict=True), 1):
         check_question(chart, letters, chart.badges[number], question)
@@ -302,6 +305,8 @@ for rules, seed, options in itertools.product(genes.WRITTEN, range(8), SETTINGS)
     check(genes.Gene(rules), seed, options)
 for seed in range(30):
     check(genes.invented(seed), seed, SETTINGS[seed % 3])
+for questions in range(7, 31):
+    check(genes.Gene("black > brown > cream"), questions, f"--generations 8 --questions {questions}")
 check(genes.Gene("black > white"), 1, "--hide 0 --questions 3")
 check(genes.Gene("black, white"), 1, "--generations 2 --hide 20 --questions 1")
 
