@@ -1,8 +1,10 @@
 # Notes
 
 ## Open questions about the spec
-- **Should a long page be split for printing?** It's one picture, so a browser cuts it wherever the
-  paper ends. The key needs a second sheet of paper from about ten questions.
+- **Where do the key's opening words and last line go, beside a very tall answer?** The owner didn't
+  say. Here they stay with the first and the last answer, even one that's too tall for the paper. But
+  if they're all that keeps that answer from fitting, they get a page of their own. The opening words
+  are never split, so a chain of over 40 versions can make the first page too tall.
 
 ## Rules that must always hold
 1. Every young hare gets exactly one copy of the gene from each parent, and every coat on the chart
@@ -16,7 +18,8 @@
 5. The solved page says all that the coats imply: a pair that it lists for a hare is one that the hare
    could really have.
 6. The sheet gives away no hidden coat and no answer.
-7. The same seed and options make the same sheet and key.
+7. The same seed and options make the same sheet and key. They give the same family, questions and
+   answers as they did in earlier releases.
 8. The family is a tree, in which relatives never mate. Each mother is a doe and each father a buck.
 9. The sheet's sentences and legend give the teacher's masking rules, and no two coats share a name.
    No two versions have letters that look the same.
@@ -24,6 +27,7 @@
     never left beside a page of another puzzle's key.
 11. Everything on a page can be read. Nothing is off the page, no text overlaps other text, and no
     picture covers text.
+12. The key's pages together have every answer once, whole and in order.
 
 ## Other rules
 - A question asks for a hare's pair, for its hidden coat, or whether it has a copy of one version.
@@ -48,5 +52,7 @@
   whichever color of a patched coat is named first, or if a version is called "hidden".
 - `--replace` removes all of the old pages before it saves any. If a save fails partway, some pages are
   missing, and the same command finishes the job. Runs that save in one folder take turns.
-- A page shrinks to fit A4 or US Letter for as long as it stays legible. After that it's larger than
-  the paper.
+- Puzzle 3's pages are hares-3-sheet.svg, hares-3-solved.svg, hares-3-key.svg and hares-3-key-N.svg for
+  any N from 2. Other files, such as hares-3-key-old.svg, are never in the way and never removed.
+- A page shrinks to fit 190 by 255 mm, which suits A4 and US Letter, down to 0.14 mm to a unit. Each of
+  a key's pages shrinks only as much as it needs to. A key is split for its height, never its width.

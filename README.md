@@ -21,6 +21,17 @@ Making the very same pages again restores any that are missing. But if the folde
 with that number, even one that you edited, the run changes nothing and names that file. Add
 `--replace` to put the new puzzle in the old one's place. Without `--seed`, it has no effect.
 
+## Printing
+
+A key that's too tall for A4 or US Letter, as most are from ten questions, is split between answers into
+as few pages as fit: hares-1-key.svg, hares-1-key-2.svg and so on. An answer that's too tall alone gets
+a page to itself.
+
+Sheets and solved pages are never split. With the default gene, the solved page outgrows the paper at
+about 7 generations. The sheet does at about 9 generations with six questions, 6 generations with 14,
+or 4 generations with 20. A gene with more coats gets there a generation or two sooner. From about 5
+generations, some families are also too wide.
+
 ## Your own gene
 
     out/hares --masks "B=black > b=white" --generations 3 --questions 4
@@ -54,7 +65,9 @@ each parent, and each coat that's shown is the right one. For every puzzle that 
 - There are as many questions as you asked for, and at most 100 generations.
 
 It's also proved that the program never writes over a file, and removes none unless you give both
-`--seed` and `--replace`.
+`--seed` and `--replace`. And given the heights of a key's sections, the cuts between pages keep them in
+order, leave no page too tall unless it has a single section, and make as few pages as any cuts could.
+Measuring the sections and putting them on the pages is only tested.
 
 The proofs about puzzles start once `--masks` has been read, and stop at the puzzle's data, before it's put into
 words and pictures. They don't say that the program finishes, or that it never crashes. Apart from
@@ -72,7 +85,8 @@ run at once leaves a sheet beside the wrong key. The solver is also compared wit
 test/student.py reads the saved pages of over 200 puzzles, with genes of two to seven versions, as a
 student would. It checks the sheet's sentences and legend against the teacher's rules, and solves the
 chart by another method. Then it checks each sentence of the key's reasoning, each small picture and
-each line of the solved page.
+each line of the solved page. It also checks that the key's pages have every answer once and in order,
+and fit the paper on as few pages as they can.
 
 test/readable.py measures those pages, and those of some very large puzzles, with Helvetica's real
 widths. Everything has to be on the page, no text may overlap other text, and no picture or line may

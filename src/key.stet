@@ -1,10 +1,11 @@
-// The teacher's page: each answer, the relatives that settle it, and the reasoning.
+// The teacher's pages: each answer, the relatives that settle it, and the reasoning.
 import markup
 import ./chart { Chart }
 import ./excerpt { Picture }
 import ./layout
 import ./narration
-import ./page { Font, Page, accent, body_font, bold_font, moved, small_font }
+import ./page { Block, Font, Page, accent, body_font, bold_font, moved, small_font }
+import ./paging
 import ./pedigree
 import ./puzzle { Puzzle }
 import ./reasoning { Solution }
@@ -15,35 +16,78 @@ const indent = 34
 const gutter = 20
 const least_text_width = 480
 
-// `options` is the command line that makes this puzzle again.
-pub fn svg(made: Puzzle, seed: Int, options: Str) -> Text {
+const advice =
+  "Each picture shows just the coats that its proof uses. A student may find another proof."
+
+// Blocks that stay together on one page.
+type Section = List<Block>
+
+// Returns each page's SVG. `options` is the command line that makes this puzzle again.
+pub fn pages(made: Puzzle, seed: Int, options: Str) -> List<Text> {
   shown = made.chart
   columns = layout.columns(shown.family)
   var pictures = List<Picture>()
   for at, solution in made.solutions { pictures.push(excerpt.draw(shown, columns, solution, at)) }
   picture_width = pictures.map(picture => picture.width).max() else panic("a puzzle has a question")
 
-  var key = Page("Key to puzzle {seed}", indent + least_text_width + gutter + picture_width)
-  key.add_paragraph(wording.gene_text(shown.gene))
-  key.add_paragraph(
-    "Each picture shows just the coats that its proof uses. A student may find another proof."
+  widest = indent + least_text_width + gutter + picture_width
+  blank = Page("", widest)
+  opening: Section = [blank.paragraph(wording.gene_text(shown.gene)), blank.paragraph(advice)]
+  closing: Section = [blank.paragraph("To make this puzzle again: {options}", small_font)]
+  answers = List.filled_by(
+    made.solutions.size,
+    at => answer_block(blank, shown, made.solutions[at], at, pictures[at], picture_width),
   )
-  for at, solution in made.solutions {
-    add_answer(edit key, shown, solution, at, pictures[at], picture_width)
-  }
 
-  key.add_paragraph("To make this puzzle again: {options}", small_font)
-  key.svg()
+  sections = sections_of(opening, answers, closing, blank.height_left())
+  cuts = paging.split(sections.map(section => height_of(section)), blank.height_left())
+  count = cuts.size - 1
+  List.filled_by(count, at => {
+    numbering = if count == 1 { "" } else { ", page {at + 1} of {count}" }
+    var key = Page("Key to puzzle {seed}{numbering}", widest)
+    for section in sections[cuts[at]..cuts[at + 1]] {
+      for block in section { key.add(block.picture, block.height) }
+    }
+
+    key.svg()
+  })
 }
 
-fn add_answer(
-  edit key: Page,
+// The opening words stay with the first answer, and the closing words with the last, unless they're
+// all that keeps it from fitting the paper.
+fn sections_of(opening: Section, answers: [Block], closing: Section, room: Int) -> List<Section> {
+  var sections: List<Section> = answers.map(answer => [answer])
+  if would_overflow(sections[0], opening, room) {
+    sections.insert(0, opening)
+  } else {
+    sections[0] = opening + [answers[0]]
+  }
+
+  last = sections.size - 1
+  if would_overflow(sections[last], closing, room) {
+    sections.push(closing)
+  } else {
+    sections[last] += closing
+  }
+
+  sections
+}
+
+// The section fits as it is, but not with these words.
+fn would_overflow(section: Section, words: Section, room: Int) -> Bool {
+  height_of(section) <= room < height_of(section) + height_of(words)
+}
+
+fn height_of(section: Section) -> Size { section.sum(block => block.height) }
+
+fn answer_block(
+  key: Page,
   shown: Chart,
   solution: Solution,
   position: Size,
   picture: Picture,
   picture_width: Int,
-) {
+) -> Block {
   answer = narration.answer_text(shown.gene, solution.answer)
   var paragraphs: List<(Font, Text)> = [
     (bold_font, wording.question_text(shown, solution.question)),
@@ -60,7 +104,7 @@ fn add_answer(
   }
 
   parts.push(moved(key.room() - (picture_width + picture.width) / 2, 8, picture.html))
-  key.add("{parts}", max(bottom, picture.height + 8) + 12)
+  Block { picture: "{parts}", height: max(bottom, picture.height + 8) + 12 }
 }
 
 // Each deduction shares a paragraph with the coats that lead up to it.

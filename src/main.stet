@@ -4,6 +4,7 @@ import io
 import system
 import unicode
 import ./breeding { Generations, Percent }
+import ./filing { Pages }
 import ./findings
 import ./key
 import ./masks
@@ -49,8 +50,6 @@ claim never uses files except [
   io.remove,
 ]
 
-data Pages { sheet: Text, key: Text, solved: Text }
-
 // A fresh seed is short enough to copy from a printed page.
 const fresh_seeds = 1_000_000
 
@@ -68,22 +67,20 @@ fn Options.if_taken(self) -> IfTaken {
 //
 // All of the old pages go before any new one comes, so that a failure never mixes two puzzles. The
 // sheet goes first and comes last, so that a failure never takes its key from it.
-fn save(folder: Path, seed: Seed, pages: Pages, if_taken: IfTaken) -> Bool {
-  stem = "hares-{seed}"
-  files = Map.of_pairs([
-    ("{stem}-key.svg", pages.key),
-    ("{stem}-solved.svg", pages.solved),
-    ("{stem}-sheet.svg", pages.sheet),
-  ])
-
+fn save(folder: Path, pages: Pages, if_taken: IfTaken) -> Bool {
   io.make_folders(folder)
   _lock = io.lock("{folder}/")  // Runs take turns, or their pages could be mixed.
   io.sync(folder)               // This run may build on what an interrupted one left.
-  found = files.keys().filter(name => io.exists("{folder}/{name}"))
+  files = pages.files()
+  surplus = io.list_names(folder).filter(name => pages.is_surplus(name))
+  found = surplus + files.keys().filter(name => io.exists("{folder}/{name}"))
   for name in reverse found {
     match if_taken {
       :draw_again => return false
-      :keep => if not has_contents("{folder}/{name}", files[name]) { fail OtherPage { name } }
+      :keep => {
+        is_same = files.get(name) is some(svg) and has_contents("{folder}/{name}", svg)
+        if not is_same { fail OtherPage { name } }
+      }
       :replace => io.remove("{folder}/{name}")
     }
   }
@@ -92,7 +89,7 @@ fn save(folder: Path, seed: Seed, pages: Pages, if_taken: IfTaken) -> Bool {
     if not io.exists("{folder}/{name}") { io.save_new("{folder}/{name}", svg) }
   }
 
-  Console.print("For the class: {stem}-sheet.svg\nFor you: {stem}-key.svg and {stem}-solved.svg")
+  Console.print(pages.summary())
   true
 }
 
@@ -136,12 +133,13 @@ fn main() -> u8 {
     }
 
     pages = Pages {
+      seed,
       sheet: sheet.svg(made.chart, made.questions(), seed),
-      key: key.svg(made, seed, options.text(seed)),
+      key: key.pages(made, seed, options.text(seed)),
       solved: findings.svg(made.chart, made.questions(), seed),
     }
 
-    is_saved = save(folder, seed, pages, options.if_taken()) catch e {
+    is_saved = save(folder, pages, options.if_taken()) catch e {
       return report(3, match e {
         OtherPage(other) => "{other.name} is already there, and isn't a page of this puzzle, so nothing was saved. Use another --seed or --out, or add --replace to replace the old puzzle"
         io.Error(problem) => "{problem}"

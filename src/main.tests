@@ -11,6 +11,10 @@ fn with_tool(scene: fn()) {
 
 const small = "--generations 3 --questions 2"
 
+// Names this long give even a small puzzle a key with several pages.
+const two_page_key = "{small} --masks '{"very ".repeat(600)}pale#eeeeee > black'"
+const three_page_key = "{small} --masks '{"very ".repeat(1200)}pale#eeeeee > black'"
+
 fn refused(exit_code: u8, message: Str) -> CommandResult {
   CommandResult { exit_code, stderr: "hares: {message}\n" }
 }
@@ -104,9 +108,11 @@ fn pages_in(folder: Str) -> Map<Text, Text> {
 }
 
 test "whatever stops --replace, the pages are one puzzle's, and a rerun finishes" with scenarios {
+  set_time_limit(120s)
   with_tool(() => {
-    (earlier, later) = ("{small} --seed 7", "{small} --seed 7 --masks red,white")
+    (earlier, later) = ("{three_page_key} --seed 7", "{two_page_key} --seed 7")
     puzzles = [pages_of(earlier), pages_of(later)]
+    expect puzzles.map(pages => pages.size) == [5, 4]
     expect run_command("{earlier} --out class").exit_code == 0
     simulate(() => { _ = run_command("{later} --replace --out class") })
 
@@ -129,6 +135,12 @@ test "a missing page is restored for good, and the others are never lost" with s
 test "two runs at once never leave a sheet beside the other's key" with scenarios {
   options = "{small} --seed 7 {each("", "--replace")}"
   with_tool(() => check_concurrent(options, "{options} --masks red,white"))
+}
+
+test "two runs at once never mix the pages of long keys" with scenarios {
+  set_time_limit(120s)
+  options = "--seed 7 {each("", "--replace")}"
+  with_tool(() => check_concurrent("{two_page_key} {options}", "{three_page_key} {options}"))
 }
 
 test "using a seed again with other options keeps the first puzzle" with scenarios {
@@ -173,10 +185,39 @@ test "a named seed restores its missing pages, unless any page differs" with sce
   })
 }
 
+test "a key's later pages are restored and guarded too, and so is one that's left over"
+    with scenarios {
+  with_tool(() => {
+    command = "{three_page_key} --seed 7 --out class"
+    expect run_command(command).exit_code == 0
+    pages = files_in("class")
+    remove_file("class/hares-7-key-2.svg")
+    expect run_command(command).exit_code == 0 and files_in("class") == pages
+
+    other = "hares-7-key-{each(2, 3, 4, 12)}.svg"
+    write_file("class/{other}", "another puzzle's")
+    earlier = files_in("class")
+    ran = run_command(command)
+    expect ran.exit_code == 3 and ran.stdout == "" and files_in("class") == earlier
+    expect ran.stderr.contains(other) and ran.stderr.contains("--replace")
+    expect run_command("{command} --replace").exit_code == 0 and files_in("class") == pages
+  })
+}
+
+test "--replace leaves other puzzles and the teacher's own files alone" with scenarios {
+  with_tool(() => {
+    others = ["hares-77-key-2.svg", "hares-7-key-old.svg", "hares-7-key-2.pdf", "hares-8-sheet.svg"]
+    for name in others { write_file(name, "kept") }
+    expect run_command("{two_page_key} --seed 7").exit_code == 0
+    expect run_command("{small} --seed 7 --replace").exit_code == 0
+    expect others.all(name => read_file(name) == "kept")
+  })
+}
+
 test "--replace saves the same pages as a run in an empty folder" with scenarios {
   with_tool(() => {
-    expect run_command("{small} --seed 7 --out class").exit_code == 0
-    later = "{small} --seed 7 {each("", "--masks red,white")}"
+    expect run_command("{each(small, three_page_key)} --seed 7 --out class").exit_code == 0
+    later = "{each(small, "{small} --masks red,white", two_page_key)} --seed 7"
     expect run_command("{later} --replace --out class").exit_code == 0
     expect files_in("class") == pages_of(later)
     expect files_in("class").all((_, svg) => not svg.contains("replace"))
@@ -196,7 +237,7 @@ test "a fresh puzzle doesn't replace one that happens to have its number" with s
 test "with no seed, a run adds three pages and changes no file" with scenarios {
   with_tool(() => {
     folder = each(".", "week2")
-    page = each("sheet", "key", "solved")
+    page = each("sheet", "key", "key-2", "key-12", "solved")
     taken = 1 + each(0..3)
     for seed in 0..taken { write_file("{folder}/hares-{seed}-{page}.svg", "kept") }
     for seed in 0..=taken { Random.below.answer_next(seed) }
@@ -204,6 +245,9 @@ test "with no seed, a run adds three pages and changes no file" with scenarios {
     expect run_command("{small} --out {folder} {each("", "--replace")}").exit_code == 0
     for name in ["sheet", "key", "solved"] {
       expect read_file("{folder}/hares-{taken}-{name}.svg")?.starts_with("<svg ") == true
+    }
+
+    for name in ["sheet", "key", "key-2", "key-12", "solved"] {
       for seed in 0..taken {
         kept: Text? = if name == page { "kept" } else { none }
         expect read_file("{folder}/hares-{seed}-{name}.svg") == kept

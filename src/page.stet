@@ -16,12 +16,16 @@ const paper_height = 255.0
 
 // Below this many millimeters to a unit, the print would be too small to read.
 const smallest_scale = 0.14
+const tallest = (paper_height / smallest_scale).floor().to_int() else panic("it's a small number")
 
 pub data Font { size: Int, is_bold: Bool = false, color: Text = ink }
 
 pub const body_font = Font { size: 16 }
 pub const bold_font = Font { size: 16, is_bold: true }
 pub const small_font = Font { size: 13, color: faint }
+
+// A picture whose own origin is its top left corner, and the height that it takes on a page.
+pub data Block { picture: Html, height: Size }
 
 // `top` is where the next thing goes.
 pub data Page { title: Text, width: Int, top: Int, parts: List<Html> }
@@ -34,6 +38,9 @@ pub fn Page.new(title: Str, widest: Int) -> Page {
 
 pub fn Page.room(self) -> Int { @width - 2 * margin }
 
+// Returns how much more can be added before the page is too tall for the paper.
+pub fn Page.height_left(self) -> Int { tallest - margin - @top }
+
 // Adds a picture whose own origin is its top left corner.
 pub fn Page.add(edit self, picture: Html, height: Int) {
   @parts.push(moved(margin, @top, picture))
@@ -41,8 +48,13 @@ pub fn Page.add(edit self, picture: Html, height: Int) {
 }
 
 pub fn Page.add_paragraph(edit self, words: Str, font: Font = body_font) {
+  block = @paragraph(words, font)
+  @add(block.picture, block.height)
+}
+
+pub fn Page.paragraph(self, words: Str, font: Font = body_font) -> Block {
   (picture, height) = font.paragraph(words, @room())
-  @add(picture, height + 6)
+  Block { picture, height: height + 6 }
 }
 
 pub fn Page.add_heading(edit self, words: Str) {

@@ -4,7 +4,7 @@ set -eu
 
 expect_answers() {
   for page in sheet key solved; do grep -q '</svg>' "hares-$1-$page.svg"; done
-  test "$(grep -c 'Settled by' "hares-$1-key.svg")" = "$2"
+  test "$(cat "hares-$1"-key*.svg | grep -c 'Settled by')" = "$2"
   python3 "$(dirname "$0")/readable.py" "hares-$1"-*.svg
 }
 

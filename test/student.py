@@ -306,7 +306,7 @@ for rules, seed, options in itertools.product(genes.WRITTEN, range(8), SETTINGS)
 for seed in range(30):
     check(genes.invented(seed), seed, SETTINGS[seed % 3])
 for questions in range(7, 31):
-    check(genes.Gene("black > brown > cream"), questions, f"--generations 8 --questions {questions}")
+    check(genes.Gene("black > brown > cream"), questions, f"--generations {4 + questions // 4} --questions {questions}")
 check(genes.Gene("black > white"), 1, "--hide 0 --questions 3")
 check(genes.Gene("black, white"), 1, "--generations 2 --hide 20 --questions 1")
 
