@@ -49,6 +49,10 @@ expect_pages 4 "hares-4-key.svg, hares-4-key-2.svg, hares-4-key-3.svg and hares-
 "$PROGRAM" --seed 2 --generations 100 --questions 50
 expect_answers 2 50
 
+# A line can't wrap inside this name.
+"$PROGRAM" --seed 5 --masks "$(seq -f 'moonlit-%g' -s - 10)#c8d0ff > black"
+expect_answers 5 6
+
 # There's a letter for each of 51 versions.
 "$PROGRAM" --seed 3 --masks "$(seq -f 'shade %g#808080' -s , 51)"
 expect_answers 3 6
