@@ -1,0 +1,33 @@
+#!/usr/bin/env python3
+"""However long a version's name is, every page can be read and the key is split as it should be."""
+import collections
+import itertools
+import os
+import re
+import subprocess
+import xml.etree.ElementTree as ElementTree
+
+import paper
+import readable
+from reading import SVG
+
+NAMES = [joint.join(["moonlit"] * count) for joint in ["", "-", " ", " and "] for count in [3, 9, 14, 40]]
+NAMES += ["MOONLIT" * 20, "moonlit " * 300, "moonlit " * 600]
+RULES = ["{}#c8d0ff > black", "black > brown > {}#c8d0ff", "{}#c8d0ff, white"]
+SETTINGS = ["--questions 4", "--generations 3 --questions 2 --hide 60"]
+
+seen = collections.Counter()
+for seed, (name, rules, options) in enumerate(itertools.product(NAMES, RULES, SETTINGS)):
+    print(seed, name[:40], len(name), rules, options)
+    printed = subprocess.check_output(
+        [os.environ["PROGRAM"], "--masks", rules.format(name), "--seed", str(seed), *options.split()], text=True)
+    sheet, *key, solved = (ElementTree.parse(each).getroot() for each in re.findall(r"hares\S+svg", printed))
+    for page in sheet, *key, solved:
+        readable.check(page)
+    paper.check_key(key, seed)
+    for page in key:
+        has_answer = any(map(paper.is_answer, page.findall(SVG + "g")))
+        seen[has_answer, float(page.get("height").removesuffix("mm")) > paper.PAPER_HEIGHT] += 1
+
+# Some answer was too tall alone, and some page had just the opening or closing words.
+assert seen[True, True] and seen[False, False], seen
