@@ -56,3 +56,4 @@
   any N from 2. Other files, such as hares-3-key-old.svg, are never in the way and never removed.
 - A page shrinks to fit 190 by 255 mm, which suits A4 and US Letter, down to 0.14 mm to a unit. Each of
   a key's pages shrinks only as much as it needs to. A key is split for its height, never its width.
+- A word is never broken, so a very long name widens the page.

@@ -88,6 +88,6 @@ chart by another method. Then it checks each sentence of the key's reasoning, ea
 each line of the solved page. It also checks that the key's pages have every answer once and in order,
 and fit the paper on as few pages as they can.
 
-test/readable.py measures those pages, and those of some very large puzzles, with Helvetica's real
+test/readable.py measures those pages, and those of very large puzzles and very long names, with Helvetica's real
 widths. Everything has to be on the page, no text may overlap other text, and no picture or line may
 cover text. It knows only the letters A to Z, with or without accents.

@@ -30,13 +30,24 @@ pub fn pages(made: Puzzle, seed: Int, options: Str) -> List<Text> {
   for at, solution in made.solutions { pictures.push(excerpt.draw(shown, columns, solution, at)) }
   picture_width = pictures.map(picture => picture.width).max() else panic("a puzzle has a question")
 
-  widest = indent + least_text_width + gutter + picture_width
+  texts = made.solutions.map(solution => answer_paragraphs(shown, solution))
+  var text_width = least_text_width
+  for paragraphs in texts {
+    for (font, words) in paragraphs { text_width = max(text_width, font.least_width(words)) }
+  }
+
+  (rules, again) = (wording.gene_text(shown.gene), "To make this puzzle again: {options}")
+  widest = max(
+    indent + text_width + gutter + picture_width,
+    max(body_font.least_width(rules), small_font.least_width(again)),
+  )
+
   blank = Page("", widest)
-  opening: Section = [blank.paragraph(wording.gene_text(shown.gene)), blank.paragraph(advice)]
-  closing: Section = [blank.paragraph("To make this puzzle again: {options}", small_font)]
+  opening: Section = [blank.paragraph(rules), blank.paragraph(advice)]
+  closing: Section = [blank.paragraph(again, small_font)]
   answers = List.filled_by(
-    made.solutions.size,
-    at => answer_block(blank, shown, made.solutions[at], at, pictures[at], picture_width),
+    texts.size,
+    at => answer_block(blank, texts[at], at, pictures[at], picture_width),
   )
 
   sections = sections_of(opening, answers, closing, blank.height_left())
@@ -82,20 +93,11 @@ fn height_of(section: Section) -> Size { section.sum(block => block.height) }
 
 fn answer_block(
   key: Page,
-  shown: Chart,
-  solution: Solution,
+  paragraphs: [(Font, Text)],
   position: Size,
   picture: Picture,
   picture_width: Int,
 ) -> Block {
-  answer = narration.answer_text(shown.gene, solution.answer)
-  var paragraphs: List<(Font, Text)> = [
-    (bold_font, wording.question_text(shown, solution.question)),
-    (answer_font, "{answer}. {narration.clues_text(shown, solution)}"),
-  ]
-
-  for words in reasoning_paragraphs(shown, solution) { paragraphs.push((body_font, words)) }
-
   var parts: List<Html> = [moved(12, 20, pedigree.badge(position))], bottom = 10
   for (font, words) in paragraphs {
     (text, height) = font.paragraph(words, key.room() - indent - gutter - picture_width)
@@ -105,6 +107,17 @@ fn answer_block(
 
   parts.push(moved(key.room() - (picture_width + picture.width) / 2, 8, picture.html))
   Block { picture: "{parts}", height: max(bottom, picture.height + 8) + 12 }
+}
+
+fn answer_paragraphs(shown: Chart, solution: Solution) -> List<(Font, Text)> {
+  answer = narration.answer_text(shown.gene, solution.answer)
+  var paragraphs: List<(Font, Text)> = [
+    (bold_font, wording.question_text(shown, solution.question)),
+    (answer_font, "{answer}. {narration.clues_text(shown, solution)}"),
+  ]
+
+  for words in reasoning_paragraphs(shown, solution) { paragraphs.push((body_font, words)) }
+  paragraphs
 }
 
 // Each deduction shares a paragraph with the coats that lead up to it.

@@ -105,6 +105,13 @@ pub fn Font.paragraph(self, words: Str, width: Int) -> (Html, Int) {
   ("{rows}", rows.size * @line_height())
 }
 
+// Returns the least width that the text can be wrapped to, which is that of its widest word.
+pub fn Font.least_width(self, words: Str) -> Int {
+  var widest = 0
+  for word in words.words() { widest = max(widest, @width_of(word)) }
+  widest
+}
+
 // An SVG file can't measure its text, so this estimates Helvetica's widths, on the generous side.
 pub fn Font.width_of(self, words: Str) -> Int {
   percent = words.char_list().sum(c => match c {

@@ -18,8 +18,12 @@ const symbols =
 const advice =
   "Each answer can be proved from the chart. Careful: what is likely in a litter is not proof."
 
+const indent = 34
+const gutter = 30
+
 pub fn svg(shown: Chart, questions: [Question], seed: Int) -> Text {
-  var sheet = Page(title, max(pedigree.least_width(shown), legend.least_width(shown.gene)))
+  widest = max(pedigree.least_width(shown), legend.least_width(shown.gene))
+  var sheet = Page(title, max(widest, questions_least_width(shown, questions)))
   sheet.parts.push(moved(sheet.width - page.margin - 400, page.margin + 26, blank("Name", 400)))
   sheet.add_paragraph("{instructions} {wording.gene_text(shown.gene)}")
   legend.add_to(edit sheet, shown.gene)
@@ -35,9 +39,13 @@ pub fn svg(shown: Chart, questions: [Question], seed: Int) -> Text {
   sheet.svg()
 }
 
+fn questions_least_width(shown: Chart, questions: [Question]) -> Int {
+  words = questions.map(asked => wording.question_text(shown, asked)).join(" ")
+  2 * (indent + bold_font.least_width(words)) + gutter
+}
+
 // The questions go in two columns.
 fn add_questions(edit sheet: Page, shown: Chart, questions: [Question]) {
-  (indent, gutter) = (34, 30)
   column_width = (sheet.room() + gutter) / 2
   text_width = column_width - gutter - indent
   for first in 0..questions.size by 2 {

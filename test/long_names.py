@@ -16,11 +16,17 @@ NAMES += ["MOONLIT" * 20, "moonlit " * 300, "moonlit " * 600]
 RULES = ["{}#c8d0ff > black", "black > brown > {}#c8d0ff", "{}#c8d0ff, white"]
 SETTINGS = ["--questions 4", "--generations 3 --questions 2 --hide 60"]
 
+cases = list(enumerate(itertools.product(NAMES, RULES, SETTINGS)))
+
+# Here a question names a version that no hare shows, so the chart doesn't widen the sheet.
+cases.append((27, ("moonlit" * 14, "black > brown > cream > {}#c8d0ff", "--generations 2 --questions 2")))
+
 seen = collections.Counter()
-for seed, (name, rules, options) in enumerate(itertools.product(NAMES, RULES, SETTINGS)):
+for seed, (name, rules, options) in cases:
     print(seed, name[:40], len(name), rules, options)
     printed = subprocess.check_output(
-        [os.environ["PROGRAM"], "--masks", rules.format(name), "--seed", str(seed), *options.split()], text=True)
+        [os.environ["PROGRAM"], "--masks", rules.format(name), "--seed", str(seed), "--replace", *options.split()],
+        text=True)
     sheet, *key, solved = (ElementTree.parse(each).getroot() for each in re.findall(r"hares\S+svg", printed))
     for page in sheet, *key, solved:
         readable.check(page)
