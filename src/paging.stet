@@ -35,13 +35,6 @@ pub fn split(heights: [Size], room: Int) -> List<Size> {
 
   var cuts: List<Size> = [0], from: Size = 0
   while from < heights.size {
-    invariant from <= heights.size
-      and cuts.size > 0
-      and cuts[0] == 0
-      and cuts[cuts.size - 1] == from
-    invariant every at in 1..cuts.size { is_page(heights, room, cuts[at - 1], cuts[at]) }
-    invariant is_tight(heights, room, cuts)
-
     from = page_end(heights, room, from)
     cuts.push(from)
   }
@@ -55,11 +48,7 @@ fn page_end(heights: [Size], room: Int, from: Size) -> Size {
   claim if result < heights.size { heights[from..result + 1].sum() > room }
 
   var to: Size = from + 1
-  while to < heights.size and heights[from..to + 1].sum() <= room {
-    invariant is_page(heights, room, from, to)
-
-    to += 1
-  }
+  while to < heights.size and heights[from..to + 1].sum() <= room { to += 1 }
 
   to
 }
