@@ -52,6 +52,8 @@
   whichever color of a patched coat is named first, or if a version is called "hidden".
 - `--replace` removes all of the old pages before it saves any. If a save fails partway, some pages are
   missing, and the same command finishes the job. Runs that save in one folder take turns.
+- A long key that an earlier release saved as one page isn't one that a run would save today, so making
+  that puzzle again in its folder takes `--replace`.
 - Puzzle 3's pages are hares-3-sheet.svg, hares-3-solved.svg, hares-3-key.svg and hares-3-key-N.svg for
   any N from 2. Other files, such as hares-3-key-old.svg, are never in the way and never removed.
 - A page shrinks to fit 190 by 255 mm, which suits A4 and US Letter, down to 0.14 mm to a unit. Each of

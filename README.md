@@ -23,13 +23,13 @@ with that number, even one that you edited, the run changes nothing and names th
 
 ## Printing
 
-A key that's too tall for A4 or US Letter, as most are from ten questions, is split between answers into
-as few pages as fit: hares-1-key.svg, hares-1-key-2.svg and so on. An answer that's too tall alone gets
-a page to itself.
+A key that's too tall for A4 or US Letter, as most are from ten questions, is split between answers
+into as few pages as fit: hares-1-key.svg, hares-1-key-2.svg and so on. An answer that's too tall
+alone gets a page to itself.
 
 Sheets and solved pages are never split. With the default gene, the solved page outgrows the paper at
 about 7 generations. The sheet does at about 9 generations with six questions, 6 generations with 14,
-or 4 generations with 20. A gene with more coats gets there a generation or two sooner. From about 5
+or 4 generations with 20. A gene with more coats gets there about a generation sooner. From about 5
 generations, some families are also too wide.
 
 ## Your own gene
@@ -43,9 +43,10 @@ the other, it has patches of both. `B=` chooses a version's letter, and `#c8d0ff
 which common color names don't need. `--help` lists the options and their defaults.
 
 The exit code is 1 if no family had enough questions to ask, 2 for a mistake in the options, and 3 if
-a page couldn't be saved, or another is in the way. A usual puzzle takes a moment. `--generations` can be at most 100, which
-takes a few seconds. A gene with 51 versions takes 20 to 40 seconds, and finding that there aren't
-enough questions can take ten times as long as making a puzzle.
+a page couldn't be saved, or another is in the way. A usual puzzle takes a moment. `--generations` can
+be at most 100, which takes a few seconds, or about 45 with 200 questions. A gene with 51 versions
+takes 20 to 40 seconds, and finding that there aren't enough questions can take ten times as long as
+making a puzzle.
 
 ## What's proved
 
@@ -65,22 +66,23 @@ each parent, and each coat that's shown is the right one. For every puzzle that 
 - There are as many questions as you asked for, and at most 100 generations.
 
 It's also proved that the program never writes over a file, and removes none unless you give both
-`--seed` and `--replace`. And given the heights of a key's sections, the cuts between pages keep them in
-order, leave no page too tall unless it has a single section, and make as few pages as any cuts could.
-Measuring the sections and putting them on the pages is only tested.
+`--seed` and `--replace`. And given the heights of a key's sections, the cuts between pages keep them
+in order, leave no page too tall unless it has a single section, and make as few pages as any cuts
+could. Measuring the sections and putting them on the pages is only tested.
 
-The proofs about puzzles start once `--masks` has been read, and stop at the puzzle's data, before it's put into
-words and pictures. They don't say that the program finishes, or that it never crashes. Apart from
-them, package.stet lets only src/main.stet read the clock or fresh random numbers.
+The proofs about puzzles start once `--masks` has been read, and stop at the puzzle's data, before
+it's put into words and pictures. They don't say that the program finishes, or that it never crashes.
+Apart from them, package.stet lets only src/main.stet read the clock or fresh random numbers.
 
 **Checked on every run:** the search for a short solution isn't proved. Proved code replays the steps
 that it finds, and the program stops before saving anything if they don't settle the question.
 
 **Only tested:** reading `--masks`, finding a puzzle at all, the layout, the wording and the drawing,
 that each question is about a different hare and needs a relative's coat, that the reasoning has no
-idle step, that the sheet gives nothing away, and that a seed repeats. The rest of saving is only
-tested too: which pages are refused, restored or removed, and that no failed save, power cut or second
-run at once leaves a sheet beside the wrong key. The solver is also compared with a list of every history of some small families.
+idle step, that the sheet gives nothing away, and that a seed gives the same puzzle in every run and
+release. The rest of saving is only tested too: which pages are refused, restored or removed, and that
+no failed save, power cut or second run at once leaves a sheet beside the wrong key. The solver is
+also compared with a list of every history of some small families.
 
 test/student.py reads the saved pages of over 200 puzzles, with genes of two to seven versions, as a
 student would. It checks the sheet's sentences and legend against the teacher's rules, and solves the
@@ -88,6 +90,6 @@ chart by another method. Then it checks each sentence of the key's reasoning, ea
 each line of the solved page. It also checks that the key's pages have every answer once and in order,
 and fit the paper on as few pages as they can.
 
-test/readable.py measures those pages, and those of very large puzzles and very long names, with Helvetica's real
-widths. Everything has to be on the page, no text may overlap other text, and no picture or line may
-cover text. It knows only the letters A to Z, with or without accents.
+test/readable.py measures those pages, and those of very large puzzles and very long names, with
+Helvetica's real widths. Everything has to be on the page, no text may overlap other text, and no
+picture or line may cover text. It knows only the letters A to Z, with or without accents.
