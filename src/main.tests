@@ -86,7 +86,7 @@ test "a failing disk never leaves a sheet beside another puzzle's key" with scen
   with_tool(() => {
     (earlier, later) = ("{small} --seed 7", "{small} --seed 7 --masks red,white --replace")
     expect run_command(earlier).exit_code == 0
-    changes_that_work = each(0..20)
+    changes_that_work = each(0..30)
     main_host().edit_disk(disk => { disk.failing_changes = [changes_that_work] })
     exit_code = run_command(later).exit_code
     if read_file("hares-7-sheet.svg") is some(saved) {
