@@ -1,10 +1,11 @@
 # Notes
 
 ## Open questions about the spec
-- **Where do the key's opening words and last line go, beside a very tall answer?** The owner didn't
-  say. Here they stay with the first and the last answer, even one that's too tall for the paper. But
-  if they're all that keeps that answer from fitting, they get a page of their own. The opening words
-  are never split, so a chain of over 40 versions can make the first page too tall.
+- **Does the row of headings need the right number of cells too?** Here it does, like any row, so a
+  spreadsheet for another number of questions is refused at its headings. Only the first heading's
+  words are read, and it has to be just "Name", in any case.
+- **Is "the first name that differs" by the key's order or the alphabet's?** Here it's the key's, in
+  which Xanthe comes before Elder 2. They only differ in a family of more than 26 hares.
 
 ## Rules that must always hold
 1. Every young hare gets exactly one copy of the gene from each parent, and every coat on the chart
@@ -28,6 +29,12 @@
 11. Everything on a page can be read. Nothing is off the page, no text overlaps other text, and no
     picture covers text.
 12. The key's pages together have every answer once, whole and in order.
+13. Coats are accepted as settling a question exactly when they do: with all others hidden, except the
+    asked hare's own, every history that fits gives the same answer. A likely ratio never counts, and
+    copying the key always gets full marks.
+14. A list of proofs has every proof, and nothing else. A proof is a set of shown coats that settles
+    the question with none to spare. The asked hare's own coat is never listed or counted.
+15. Neither `--proofs` nor `--mark` creates, changes or removes anything, even with `--replace`.
 
 ## Other rules
 - A question asks for a hare's pair, for its hidden coat, or whether it has a copy of one version.
@@ -59,3 +66,14 @@
 - A page shrinks to fit 190 by 255 mm, which suits A4 and US Letter, down to 0.14 mm to a unit. Each of
   a key's pages shrinks only as much as it needs to. A key is split for its height, never its width.
 - A word is never broken, so a very long name widens the page.
+- The key's opening words and last line stay with the first and the last answer, unless they're all
+  that keeps it from fitting the paper. Then they get a page of their own. The opening words are never
+  split, so a chain of over 40 versions can make the first page too tall.
+- `--proofs` and `--mark` make the puzzle first, then compare the sheet, and only then read the
+  spreadsheet. A sheet is this puzzle's only if it's the same byte for byte. No other page is looked at.
+- In a student's coat, "and" has a hyphen on both sides or on neither. A version called "black and tan"
+  isn't patches, so "tan and black" is wrong for it.
+- A number belongs to the name before it even after a comma or "and". With no name before it, it's no
+  such hare. So is "Aster 1".
+- A control character in a student's name or words is printed as U+FFFD, so it can't alter the marks
+  on the screen.
