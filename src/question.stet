@@ -16,7 +16,7 @@ pub fn Ask.agreed_answer(self, coat_gene: Gene, options: [Pair]) -> Answer? {
   if options.all(pair => @answer_for(coat_gene, pair) == answer) { answer } else { none }
 }
 
-fn Ask.answer_for(self, coat_gene: Gene, pair: Pair) -> Answer {
+pub fn Ask.answer_for(self, coat_gene: Gene, pair: Pair) -> Answer {
   claim is_answer(coat_gene, self, pair, result)
 
   match self {

@@ -1,8 +1,12 @@
 // Charts for tests, and a slow model that lists their histories.
+import random
+import ./breeding
 import ./chart { Chart }
 import ./family { Family, HareId, Sex }
 import ./gene { Gene, Pair }
 import ./masks
+import ./question { Answer, Ask, Question }
+import ./reasoning { Solution }
 
 // Each litter is a parent and a number of young. Hare 0 is a doe, and the young of a litter are
 // bucks and does by turns. `coats` is separated by commas, with ? for a hidden one.
@@ -93,4 +97,34 @@ pub fn all_histories(shown: Chart, seen: [HareId]) -> List<List<Pair>> {
 pub fn model_coat(coat_gene: Gene, pair: Pair) -> Text {
   (first, second) = (coat_gene.labels[pair.first].name, coat_gene.labels[pair.second].name)
   if first == second or coat_gene.masking.has(pair) { first } else { "{first} and {second}" }
+}
+
+// The answers that the coats allow, with the asked hare's own and no other.
+pub fn model_answers(shown: Chart, asked: Question, coats: [HareId]) -> Set<Answer> {
+  Set.of(all_histories(shown, coats + [asked.hare]).map(history => {
+    pair = history[asked.hare]
+    match asked.ask {
+      :pair => Answer.pair(pair)
+      :coat => Answer.coat(shown.gene.coat_of(pair))
+      :carries(version) => Answer.carries(pair.first == version or pair.second == version)
+    }
+  }))
+}
+
+// A small chart, and a question that needs a relative's coat, with a key that cites every coat. The
+// reasoning may be of any length.
+pub fn small_puzzle(seed: Int, rules: Rules) -> (Chart, Solution) {
+  var rng = random.new(seed), asks: List<Ask> = [:pair, :coat]
+  coat_gene = masks.parse(rules.text)
+  asks += coat_gene.versions().map(version => Ask.carries(version))
+  loop {
+    hares = family_of(small_families[rng.below(small_families.size)])
+    history = breeding.random_history(coat_gene, hares, edit rng)
+    shown = breeding.hide_coats(coat_gene, hares, history, rng.below(40), edit rng)
+    asked = Question { hare: rng.below(history.size), ask: asks[rng.below(asks.size)] }
+    [answer] = model_answers(shown, asked, hares.ids()).into_list() else continue
+    if model_answers(shown, asked, []).size == 1 { continue }
+    clues = hares.ids().filter(id => shown.coats[id] is not none)
+    return (shown, Solution { question: asked, answer, clues, steps: [] })
+  }
 }
