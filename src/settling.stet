@@ -25,6 +25,10 @@ pub fn counted(chart: Chart, asked: Question, named: [HareId]) -> List<HareId> {
     .filter(id => named.has(id) and id != asked.hare and chart.coats[id] is not none)
 }
 
+pub fn without(coats: [HareId], left_out: [HareId]) -> List<HareId> {
+  coats.filter(id => not left_out.has(id))
+}
+
 fn showing_only(chart: Chart, shown: [HareId]) -> Chart {
   var coats = List<Coat?>.filled(chart.coats.size, none)
   for id in shown { coats[id] = chart.coats[id] }
