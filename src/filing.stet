@@ -7,8 +7,8 @@ pub data Pages { seed: Int, sheet: Text, key: List<Text>, solved: Text }
 pub fn Pages.files(self) -> Map<Text, Text> {
   var files = Map<Text, Text>()
   for at, svg in @key { files[@key_name(at + 1)] = svg }
-  files[@name("solved")] = @solved
-  files[@name("sheet")] = @sheet
+  files[page_name(@seed, "solved")] = @solved
+  files[sheet_name(@seed)] = @sheet
   files
 }
 
@@ -21,14 +21,16 @@ pub fn Pages.is_surplus(self, name: Str) -> Bool {
 
 // Says which files are for whom.
 pub fn Pages.summary(self) -> Text {
-  sheet = @name("sheet")
+  sheet = sheet_name(@seed)
   others = @files().keys().filter(name => name != sheet)
   "For the class: {sheet}\nFor you: {listed(others, "and")}"
 }
 
-fn Pages.name(self, page: Str) -> Text { "hares-{@seed}-{page}.svg" }
+pub fn sheet_name(seed: Int) -> Text { page_name(seed, "sheet") }
+
+fn page_name(seed: Int, page: Str) -> Text { "hares-{seed}-{page}.svg" }
 
 // `number` counts from 1.
 fn Pages.key_name(self, number: Int) -> Text {
-  @name(if number == 1 { "key" } else { "key-{number}" })
+  page_name(@seed, if number == 1 { "key" } else { "key-{number}" })
 }

@@ -1,4 +1,4 @@
-// The command: reads the options, makes a puzzle and saves it.
+// The command: reads the options, makes a puzzle, and saves it or helps to mark it.
 import cli
 import io
 import system
@@ -8,6 +8,7 @@ import ./filing { Pages }
 import ./findings
 import ./key
 import ./masks
+import ./printout
 import ./puzzle { Puzzle, QuestionCount, Recipe }
 import ./sheet
 
@@ -26,7 +27,8 @@ data Options {
   seed: Seed?,                            // the puzzle's number, to make the same one again
   out: cli.File?,                         // where to save it, if not in this folder
   replace: Bool,                          // replace a saved puzzle that has the same --seed
-}
+  proofs: Bool,                           // print each question's proofs, and save nothing
+} where seed is not none or not proofs, "--proofs needs the puzzle's --seed"
 
 Options is cli.Cli {
   masks as "--masks RULES", hide as "--hide PERCENT", out as "-o --out FOLDER"
@@ -98,6 +100,23 @@ fn has_contents(path: Path, svg: Str) -> Bool {
   found.kind is :file and found.size == svg.size and io.read(path) == svg.bytes
 }
 
+// Returns the exit code. A sheet that differs was probably made with an option that's missing now.
+fn help_to_mark(made: Puzzle, seed: Seed, folder: Path) -> u8 {
+  name = filing.sheet_name(seed)
+  path: Path = "{folder}/{name}"
+  svg = sheet.svg(made.chart, made.questions(), seed)
+  is_other = (io.exists(path) and not has_contents(path, svg)) catch e { return report(3, "{e}") }
+  if is_other {
+    return report(
+      3,
+      "{name} isn't this puzzle's sheet. Give the options that made it, which are at the end of its key",
+    )
+  }
+
+  for line in printout.proof_lines(made) { Console.print(line) }
+  0
+}
+
 // Rules that were accepted have no quote in them. They may have spaces that a page can't show, or
 // start with a hyphen, which is only taken after an equals sign.
 fn Options.text(self, seed: Seed) -> Text {
@@ -131,6 +150,8 @@ fn main() -> u8 {
         "the families that were bred had at most {e.most.with_noun("question", "questions")} to ask, not {recipe.questions}. Try fewer --questions, more --generations or another --hide",
       )
     }
+
+    if options.proofs { return help_to_mark(made, seed, folder) }
 
     pages = Pages {
       seed,

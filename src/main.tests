@@ -286,3 +286,87 @@ test "the key's options repeat the puzzle, whatever the rules start with" with s
   start = each("", " ", "-", " -", "--", "2", "é", "B=", "B = -")
   expect_repeat("{start}dusk#222222>white")
 }
+
+fn printing(lines: Str) -> CommandResult { CommandResult { stdout: "{lines}\n" } }
+
+test "--proofs prints each question, its answer and every proof" with scenarios {
+  expected = """
+    1. Which pair of versions does Larch have? bc
+      Elder
+    2. What is Kestrel's hidden coat? black
+      Queenie and Sorrel
+    3. Does Myrtle have a copy of brown (b)? no
+      Pip
+    4. Which pair of versions does Aster have? Bc
+      Bramble, Conker and Elder
+      Bramble, Dock and Elder
+    5. Does Otto have a copy of cream (c)? yes
+      Myrtle and Pip
+      Ned and Pip
+    6. Which pair of versions does Iris have? Bb
+      Elder, Jack, Queenie and Sorrel
+      Elder, Larch, Queenie and Sorrel
+      Elder, Myrtle, Otto, Pip, Queenie and Sorrel
+    """
+
+  with_tool(() => {
+    expect run_command("--seed 1 --proofs") == printing(expected)
+  })
+}
+
+test "one line takes the place of more than 20 proofs" with scenarios {
+  options = "--seed 102 --masks 'black, white, red' --generations 5 --questions 4 --hide 10"
+  expected = """
+    1. Which pair of versions does Larch have? WW
+      Elsie and Kestrel
+    2. Does Holly 2 have a copy of red (R)? no
+      Xanthe and Elder 2
+    3. Does Una have a copy of black (B)? yes
+      More than 20 proofs. Use --mark.
+    4. Does Dock have a copy of black (B)? no
+      Acorn and Bryony
+      Acorn, Conker and Elsie
+    """
+
+  with_tool(() => {
+    expect run_command("{options} --proofs") == printing(expected)
+  })
+}
+
+test "--proofs needs a seed" with scenarios {
+  with_tool(() => {
+    ran = run_command("--proofs")
+    expect ran.exit_code == 2 and ran.stdout == "" and ran.stderr.contains("--seed")
+  })
+}
+
+type Saved = nothing | same_puzzle | other_puzzle | other_key | other_number | empty_sheet
+
+test "marking refuses another puzzle's sheet, and never changes a file" with scenarios {
+  with_tool(() => {
+    command = "{small} --seed 7 --proofs"
+    expected = run_command(command)
+    expect expected.exit_code == 0
+
+    (folder, saved) = (each(".", "class"), each(Saved.all))
+    match saved {
+      :nothing => {}
+      :same_puzzle => expect run_command("{small} --seed 7 --out {folder}").exit_code == 0
+      :other_puzzle =>
+        expect run_command("{small} --seed 7 --hide 50 --out {folder}").exit_code == 0
+      :other_key => write_file("{folder}/hares-7-key.svg", "edited")
+      :other_number => write_file("{folder}/hares-77-sheet.svg", "another")
+      :empty_sheet => write_file("{folder}/hares-7-sheet.svg", "<svg/>")
+    }
+
+    earlier = main_host().edit_disk(disk => disk.files)
+    out = if folder == "." { "" } else { "--out {folder}" }
+    ran = run_command("{command} {out} {each("", "--replace")}")
+    expect main_host().edit_disk(disk => disk.files) == earlier
+    if saved is :other_puzzle | :empty_sheet {
+      expect ran.exit_code == 3 and ran.stdout == "" and ran.stderr.contains("hares-7-sheet.svg")
+    } else {
+      expect ran == expected
+    }
+  })
+}
