@@ -89,7 +89,7 @@ fn check_coat_names(parsed: Gene) {
 }
 
 // A student may give the colors of a patched coat in either order.
-fn names_for(parsed: Gene, coat: Coat) -> Set<Text> {
+pub fn names_for(parsed: Gene, coat: Coat) -> Set<Text> {
   var names = Set.of([parsed.coat_text(coat)])
   if coat is :patched(pair) {
     names.add("{parsed.labels[pair.second].name} and {parsed.labels[pair.first].name}")

@@ -1,0 +1,50 @@
+// Reads what a student wrote in a cell, whose white space is already single spaces.
+import unicode
+import ./family { Family, HareId }
+import ./gene { Gene, hyphenated }
+import ./masks
+import ./question { Answer }
+
+// The name is as the student wrote it.
+pub data NoSuchHare { name: Text }
+
+// Each hare's id, by its name's `unicode.name_key`.
+pub type Register { ids: Map<Text, HareId> }
+
+pub fn gives_answer(written: Str, coat_gene: Gene, answer: Answer) -> Bool {
+  match answer {
+    :pair(pair) => {
+      letters = coat_gene.pair_text(pair)
+      written == letters or written.bytes == letters.bytes.reversed()
+    }
+    :coat(coat) => masks.names_for(coat_gene, coat).any(name => coat_key(name) == coat_key(written))
+    :carries(true) => written.lower_ascii() is "yes" | "y"
+    :carries(false) => written.lower_ascii() is "no" | "n"
+  }
+}
+
+// The key starts a coat with a capital, and a Turkish ı wouldn't match its own capital otherwise.
+fn coat_key(name: Str) -> Text { hyphenated(unicode.name_key(unicode.upper(name))) }
+
+pub fn Register.new(hares: Family) -> Register {
+  Register { ids: Map.of(hares.ids(), id => (unicode.name_key(hares.name(id)), id)) }
+}
+
+// Fails at the first name that isn't a hare's.
+pub fn Register.hares_in(self, written: Str) -> List<HareId> {
+  names_in(written).map(name => @ids.get(unicode.name_key(name)) else fail NoSuchHare { name })
+}
+
+fn names_in(written: Str) -> List<Text> {
+  var names = List<Text>()
+  for word in written.replace(",", " ").words() {
+    if word.equals_no_case_ascii("and") { continue }
+    if word.bytes.all(byte => byte.is_digit()) and not names.is_empty() {
+      names[names.size - 1] += " {word}"
+    } else {
+      names.push(word)
+    }
+  }
+
+  names
+}
