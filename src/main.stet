@@ -11,6 +11,7 @@ import ./masks
 import ./printout
 import ./puzzle { Puzzle, QuestionCount, Recipe }
 import ./sheet
+import ./spreadsheet { BadRow }
 
 type Seed = Int where it >= 0, "can't be negative"
 
@@ -28,10 +29,17 @@ data Options {
   out: cli.File?,                         // where to save it, if not in this folder
   replace: Bool,                          // replace a saved puzzle that has the same --seed
   proofs: Bool,                           // print each question's proofs, and save nothing
-} where seed is not none or not proofs, "--proofs needs the puzzle's --seed"
+  mark: cli.File?,                        // mark the class's answers in a CSV, and save nothing
+}
+  where seed is not none or not proofs, "--proofs needs the puzzle's --seed",
+    seed is not none or mark is none, "--mark needs the puzzle's --seed",
+    not proofs or mark is none, "--proofs and --mark can't be given together"
 
 Options is cli.Cli {
-  masks as "--masks RULES", hide as "--hide PERCENT", out as "-o --out FOLDER"
+  masks as "--masks RULES",
+  hide as "--hide PERCENT",
+  out as "-o --out FOLDER",
+  mark as "--mark FILE"
 }
 
 spec fn was_asked_to_replace() -> Bool {
@@ -101,7 +109,7 @@ fn has_contents(path: Path, svg: Str) -> Bool {
 }
 
 // Returns the exit code. A sheet that differs was probably made with an option that's missing now.
-fn help_to_mark(made: Puzzle, seed: Seed, folder: Path) -> u8 {
+fn help_to_mark(made: Puzzle, seed: Seed, folder: Path, answers: cli.File?) -> u8 {
   name = filing.sheet_name(seed)
   path: Path = "{folder}/{name}"
   svg = sheet.svg(made.chart, made.questions(), seed)
@@ -113,7 +121,21 @@ fn help_to_mark(made: Puzzle, seed: Seed, folder: Path) -> u8 {
     )
   }
 
-  for line in printout.proof_lines(made) { Console.print(line) }
+  lines = match answers {
+    none => printout.proof_lines(made)
+    some(file) => {
+      students = spreadsheet.students(io.read(file.path()), made.solutions.size) catch e {
+        return report(2, match e {
+          BadRow(bad) => "{file.text()}: {bad.message()}"
+          io.Error(problem) => "{problem}"
+        })
+      }
+
+      printout.mark_lines(made, students)
+    }
+  }
+
+  for line in lines { Console.print(line) }
   0
 }
 
@@ -151,7 +173,9 @@ fn main() -> u8 {
       )
     }
 
-    if options.proofs { return help_to_mark(made, seed, folder) }
+    if options.proofs or options.mark is not none {
+      return help_to_mark(made, seed, folder, options.mark)
+    }
 
     pages = Pages {
       seed,

@@ -333,10 +333,13 @@ test "one line takes the place of more than 20 proofs" with scenarios {
   })
 }
 
-test "--proofs needs a seed" with scenarios {
+test "--proofs and --mark each need a seed, and don't go together" with scenarios {
   with_tool(() => {
-    ran = run_command("--proofs")
+    write_file("class.csv", "Name{",".repeat(12)}")
+    ran = run_command(each("--proofs", "--mark class.csv"))
     expect ran.exit_code == 2 and ran.stdout == "" and ran.stderr.contains("--seed")
+    both = run_command("--seed 1 --proofs --mark class.csv")
+    expect both.exit_code == 2 and both.stdout == "" and both.stderr.contains("together")
   })
 }
 
@@ -344,7 +347,8 @@ type Saved = nothing | same_puzzle | other_puzzle | other_key | other_number | e
 
 test "marking refuses another puzzle's sheet, and never changes a file" with scenarios {
   with_tool(() => {
-    command = "{small} --seed 7 --proofs"
+    write_file("class.csv", "Name,,,,\nAl,Bc,Aster,no,\n")
+    command = "{small} --seed 7 {each("--proofs", "--mark class.csv")}"
     expected = run_command(command)
     expect expected.exit_code == 0
 
@@ -368,5 +372,147 @@ test "marking refuses another puzzle's sheet, and never changes a file" with sce
     } else {
       expect ran == expected
     }
+  })
+}
+
+fn expect_marks(options: Str, file: Str, expected: Str) {
+  with_tool(() => {
+    write_file("class.csv", file)
+    expect run_command("{options} --mark class.csv") == printing(expected)
+  })
+}
+
+test "--mark gives each student's score and slips, and each question's totals" with scenarios {
+  file = """
+    Name,1,Coats,2,Coats,3,Coats,4,Coats,5,Coats,6,Coats
+    Copies the key,bc,Elder and Larch,Black,Queenie and Sorrel,No,Myrtle and Pip,Bc,"Bramble, Conker and Elder",Yes,"Myrtle, Otto and Pip",Bb,"Elder, Jack, Queenie and Sorrel"
+    Other proofs,cb,elder,black,Sorrel Queenie Rosie Elder Jack,n,Pip Pip,cB,Dock Elder Bramble,Y,Ned Pip,bB,Elder Myrtle Otto Pip Kestrel Queenie Sorrel
+    Slips,Bc,Elder,,Queenie Sorrel,no,,Bc,Conker Dock Eldr Brambel,yes,Myrtle Jack,Bb,Jack Larch Elder
+    Names too many,bc,Elder Jack Bramble Pip,BLACK,Sorrel,maybe,Pip,Bc,Bramble Conker Dock Elder Gorse,yes,Myrtle Ned Pip Jack Elder,Bb,Bramble Conker Dock Gorse Hob Elder Jack Larch
+    """
+
+  expected = """
+    Copies the key: 12 of 12
+    Other proofs: 12 of 12
+    Slips: 4 of 12
+      1. wrong: "Bc", not bc
+      2. no answer
+      3. not proved: it could also be yes
+      4. no such hare: "Eldr"
+      5. not proved: it could also be no
+      6. not proved: it could also be bb or bc
+    Names too many: 6 of 12
+      1. padded
+      2. not proved: it could also be brown or cream
+      3. wrong: "maybe", not no
+      5. padded
+      6. not proved: it could also be bb or bc
+    Question 1: 3 of 4 right, 2 proved
+    Question 2: 3 of 4 right, 2 proved
+    Question 3: 3 of 4 right, 2 proved
+    Question 4: 4 of 4 right, 3 proved
+    Question 5: 4 of 4 right, 2 proved
+    Question 6: 4 of 4 right, 2 proved
+    """
+
+  expect_marks("--seed 1", file, expected)
+}
+
+test "--mark reads a spreadsheet's quotes and line ends, and patches in either order"
+    with scenarios {
+  file = [
+    "\u{feff}NAME,Q1,Why,Q2,Why,Q3,Why,Q4,Why",
+    "\"Desk 1, \"\"left\"\"\", cB ,LILY,y,Ulric,White  and Black,\"Lily,",
+    "Orla, and Poppy\",Bc,\"Dock,Wick\"",
+    ",,,,,,,,",
+    "",
+    "Desk 2,bc,Lily,Yes,Victor Xanthe,black-and-white,Lily Poppy,Bc,Hob Kit",
+    "Desk 3,,,,,black,Lily Moss,,",
+    "",
+  ].join("\r\n")
+
+  expected = """
+    Desk 1, "left": 8 of 8
+    Desk 2: 3 of 8
+      1. wrong: "bc", not Bc
+      2. not proved: it could also be no
+      3. not proved: it could also be white
+      4. not proved: it could also be BB
+    Desk 3: 0 of 8
+      1. no answer
+      2. no answer
+      3. wrong: "black", not black-and-white
+      4. no answer
+    Question 1: 1 of 3 right, 1 proved
+    Question 2: 2 of 3 right, 1 proved
+    Question 3: 2 of 3 right, 1 proved
+    Question 4: 2 of 3 right, 1 proved
+    """
+
+  expect_marks("--seed 6 --masks 'black > cream, white > cream' --questions 4", file, expected)
+}
+
+test "a number belongs to the name before it" with scenarios {
+  file = """
+    Name,A,B,C,D,E,F
+    Desk 1,Bc,Ivo,black,Sorrel Tansy Wick gilly 2 Hob 2,no,Dock 2 and Juniper 2 and Larch 2
+    Desk 2,Bc,Ivo 2,black,"Conker 2, Dock 2, Elder 2, Finch 2",no,Dock 3 Juniper 2 Larch 2
+    """
+
+  expected = """
+    Desk 1: 6 of 6
+    Desk 2: 3 of 6
+      1. not proved: it could also be BB or Bb
+      2. not proved: it could also be brown or cream
+      3. no such hare: "Dock 3"
+    Question 1: 2 of 2 right, 1 proved
+    Question 2: 2 of 2 right, 1 proved
+    Question 3: 2 of 2 right, 1 proved
+    """
+
+  expect_marks("--seed 13 --generations 6 --questions 3 --hide 10", file, expected)
+}
+
+test "a class may be empty, and a student's words can't control the screen" with scenarios {
+  options = "--seed 13 --generations 6 --questions 3 --hide 10"
+  with_tool(() => {
+    write_file("empty.csv", "Name,,,,,,")
+    expect run_command("{options} --mark empty.csv")
+      == printing([1, 2, 3].map(n => "Question {n}: 0 of 0 right, 0 proved").join("\n"))
+
+    write_file("class.csv", "Name,,,,,,\nAl\u{1b}[A,\u{8},,,,,")
+    expect run_command("{options} --mark class.csv").stdout
+      .starts_with("Al\u{fffd}[A: 0 of 6\n  1. wrong: \"\u{fffd}\", not Bc\n")
+  })
+}
+
+test "a spreadsheet that's bad or can't be read gets no marks at all" with scenarios {
+  file = """
+    Name,1,Coats,2,Coats,3,Coats,4,Coats,5,Coats,6,Coats
+    Desk 1,,,,,,,,,,,,
+    Desk 2,bc,Elder,black,Queenie, Sorrel,,,,,,,,
+    """
+
+  with_tool(() => {
+    write_file("class.csv", file)
+    expect run_command("--seed 1 --mark class.csv") == refused(
+      2,
+      "class.csv: row 3 has 14 cells, not 13: one for the name, and two for each question",
+    )
+
+    unreadable = each("missing.csv", ".", "taken/class.csv")
+    ran = run_command("--seed 1 --mark {unreadable}")
+    expect ran.exit_code == 2 and ran.stdout == "" and ran.stderr.contains(unreadable)
+  })
+}
+
+test "a forgotten option is blamed on the sheet, and not on the spreadsheet" with scenarios {
+  with_tool(() => {
+    expect run_command("{small} --seed 7").exit_code == 0
+    write_file("class.csv", "Name,,,,")
+    expect run_command("--generations 3 --seed 7 --mark class.csv") == refused(
+      3,
+      "hares-7-sheet.svg isn't this puzzle's sheet. Give the options that made it, which are at the end of its key",
+    )
   })
 }
