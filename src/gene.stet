@@ -24,6 +24,8 @@ pub fn Pair.new(one: Version, other: Version) -> Pair {
 
 pub fn Pair.has(self, version: Version) -> Bool { @first == version or @second == version }
 
+pub fn Pair.shares_version(self, other: Pair) -> Bool { other.has(@first) or other.has(@second) }
+
 pub fn Pair.can_come_from(self, mother: Pair, father: Pair) -> Bool {
   claim result == has_one_from_each(self, mother, father)
 

@@ -111,13 +111,19 @@ fn suiting_litter(
 fn has_parents_for(litter: Litter, options: [List<Pair>], member: HareId, pair: Pair) -> Bool {
   proved require litter.parents.mother < options.size and litter.parents.father < options.size
   proved require every id in litter.young { id < options.size }
+  proved require member < options.size and options[member].has(pair)
   claim result == is_suited(litter, options, member, pair)
 
+  only = [pair]
+  (mother_id, father_id) = (litter.parents.mother, litter.parents.father)
+  mothers = if member == mother_id { only[..] } else { options[mother_id][..] }
+  fathers = if member == father_id { only[..] } else { options[father_id][..] }
   is_young = litter.young.has(member)
-  for mother in options[litter.parents.mother] {
-    if member == litter.parents.mother and mother != pair { continue }
-    for father in options[litter.parents.father] {
-      if member == litter.parents.father and father != pair { continue }
+  for mother in mothers {
+    // With many versions, it pays to rule a mother out before trying her with every father.
+    if is_young and not pair.shares_version(mother) { continue }
+    if not litter.young.all(id => options[id].any(each => each.shares_version(mother))) { continue }
+    for father in fathers {
       if is_young and not pair.can_come_from(mother, father) { continue }
       if litter.young.all(id => options[id].any(each => each.can_come_from(mother, father))) {
         return true
