@@ -18,6 +18,9 @@ pub fn Ask.agreed_answer(self, coat_gene: Gene, options: [Pair]) -> Answer? {
 
 pub fn Ask.answer_for(self, coat_gene: Gene, pair: Pair) -> Answer {
   claim is_answer(coat_gene, self, pair, result)
+  claim every other: Answer {
+    if is_answer(coat_gene, self, pair, other) { other == result }
+  }
 
   match self {
     :pair => :pair(pair)

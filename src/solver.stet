@@ -119,7 +119,11 @@ fn has_parents_for(litter: Litter, options: [List<Pair>], member: HareId, pair: 
   mothers = if member == mother_id { only[..] } else { options[mother_id][..] }
   fathers = if member == father_id { only[..] } else { options[father_id][..] }
   is_young = litter.young.has(member)
-  for mother in mothers {
+  for at, mother in mothers {
+    invariant every tried in mothers[..at] {
+      every father in fathers { not suits(litter, options, member, pair, tried, father) }
+    }
+
     // With many versions, it pays to rule a mother out before trying her with every father.
     if is_young and not pair.shares_version(mother) { continue }
     if not litter.young.all(id => options[id].any(each => each.shares_version(mother))) { continue }
