@@ -82,6 +82,7 @@ pub fn Family.new(founder: Sex) -> Family {
 
 pub fn Family.ids(self) -> List<HareId> {
   claim result.size == @hares.size and every id in 0..result.size { result[id] == id }
+  claim every id: HareId { result.has(id) == (id < @hares.size) }
 
   List.filled_by(@hares.size, id => id)
 }

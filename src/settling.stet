@@ -62,6 +62,12 @@ pub spec fn settles(chart: Chart, solution: Solution, coats: [HareId]) -> Bool {
   }
 }
 
+pub proof fn more_still_settle(chart: Chart, solution: Solution, fewer: [HareId], more: [HareId]) {
+  claim if is_within(fewer, more) and settles(chart, solution, fewer) {
+    settles(chart, solution, more)
+  }
+}
+
 pub spec fn are_other_answers(
   chart: Chart,
   solution: Solution,
@@ -95,5 +101,21 @@ pub spec fn counts(chart: Chart, asked: Question, id: HareId) -> Bool {
 pub spec fn is_in_order(coats: [HareId]) -> Bool {
   every later in 0..coats.size {
     every earlier in 0..later { coats[earlier] < coats[later] }
+  }
+}
+
+pub spec fn is_within(coats: [HareId], others: [HareId]) -> Bool {
+  every id in coats { others.has(id) }
+}
+
+pub proof fn order_is_unique(one: [HareId], other: [HareId]) {
+  require is_in_order(one) and is_in_order(other)
+  require is_within(one, other) and is_within(other, one)
+  claim one == other
+
+  if one.size > 0 {
+    prove other.has(one[one.size - 1]) and one.has(other[other.size - 1])
+    prove one[one.size - 1] == other[other.size - 1]
+    order_is_unique(one[..one.size - 1], other[..other.size - 1])
   }
 }
