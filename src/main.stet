@@ -51,6 +51,16 @@ spec fn was_asked_to_replace() -> Bool {
 // No file is lost or changed unless the teacher gives both --seed and --replace.
 claim before io.remove(_, _) { was_asked_to_replace() }
 
+spec fn was_asked_to_save() -> Bool {
+  any cli.read<Options>(_, _, _, _, _) returned options {
+    not options.proofs and options.mark is none
+  }
+}
+
+// Neither --proofs nor --mark creates, changes or removes anything.
+claim before save(_, _, _) { was_asked_to_save() }
+claim never uses files except [files.read, save]
+
 claim never uses files except [
   files.read,
   io.make_folders,
