@@ -49,6 +49,25 @@ expect_pages 4 "hares-4-key.svg, hares-4-key-2.svg, hares-4-key-3.svg and hares-
 "$PROGRAM" --seed 2 --generations 100 --questions 50
 expect_answers 2 50
 
+# One student gives each question's last proof, and another adds every hare in the family to it.
+"$PROGRAM" --seed 2 --generations 100 --questions 50 --proofs > proofs.txt
+everyone=$(grep -o '>[A-Z][a-z]* [0-9][0-9]*<' hares-2-sheet.svg | grep -v Puzzle | tr '<>\n' '   ')
+awk -v everyone="$everyone" '
+  /^[0-9]/ { answer[++count] = $NF; next }
+  { hares[count] = $0 }
+  END {
+    for (n = 1; n <= count; n++) {
+      headings = headings ",,"
+      brief = brief "," answer[n] ",\"" hares[n] "\""
+      padded = padded "," answer[n] ",\"" hares[n] everyone "\""
+    }
+    print "Name" headings "\nBrief" brief "\nPadded" padded
+  }' proofs.txt > class.csv
+"$PROGRAM" --seed 2 --generations 100 --questions 50 --mark class.csv > marks.txt
+test "$(head -n 2 marks.txt)" = "Brief: 100 of 100
+Padded: 50 of 100"
+test "$(grep -c '\. padded$' marks.txt)" = 50
+
 # A line can't wrap inside this name.
 "$PROGRAM" --seed 5 --masks "$(seq -f 'moonlit-%g' -s - 10)#c8d0ff > black"
 expect_answers 5 6

@@ -264,6 +264,17 @@ def check_example(chart, options, words):
     assert {possessive, pronoun} <= reasons.WORDS[chart.sexes[parent]], words
 
 
+def read_sheet(sheet, gene):
+    _, introduction, legend, _, _, family, *_ = sheet.findall(SVG + "g")
+    sentences = prose(introduction).removeprefix(
+        "Every hare has two copies of the coat gene, one from its mother and one from its father. ")
+    letters = read_sentences(sentences, gene)
+    coat_of = read_legend(legend, gene, letters)
+    chart = Chart(family, gene, coat_of)
+    questions = re.findall(r"(?:Which|What|Does) [^?]+\?", prose(sheet))
+    return sentences, letters, chart, questions
+
+
 def check(gene, seed, options):
     print(gene.rules, seed, options)
     printed = subprocess.run(
@@ -275,13 +286,8 @@ def check(gene, seed, options):
     for page in sheet, *key, solved:
         readable.check(page)
 
-    _, introduction, legend, _, _, family, *_ = sheet.findall(SVG + "g")
-    sentences = prose(introduction).removeprefix(
-        "Every hare has two copies of the coat gene, one from its mother and one from its father. ")
-    letters = read_sentences(sentences, gene)
-    coat_of = read_legend(legend, gene, letters)
-    chart = Chart(family, gene, coat_of)
-    questions = re.findall(r"(?:Which|What|Does) [^?]+\?", prose(sheet))
+    sentences, letters, chart, questions = read_sheet(sheet, gene)
+    coat_of = chart.coat_of
     assert len(questions) == len(chart.badges) == len(set(chart.badges.values())) > 0
     check_sheet(sheet, chart, questions, seed)
     check_options(chart, options)
@@ -300,17 +306,23 @@ def check(gene, seed, options):
     check_solved(solved_chart, family, " ".join(map(prose, lines)))
 
 
-SETTINGS = ["", "--generations 3 --questions 3 --hide 50", "--generations 6 --questions 10"]
-for rules, seed, options in itertools.product(genes.WRITTEN, range(8), SETTINGS):
-    check(genes.Gene(rules), seed, options)
-for seed in range(30):
-    check(genes.invented(seed), seed, SETTINGS[seed % 3])
-for questions in range(7, 31):
-    check(genes.Gene("black > brown > cream"), questions, f"--generations {4 + questions // 4} --questions {questions}")
-check(genes.Gene("black > white"), 1, "--hide 0 --questions 3")
-check(genes.Gene("black, white"), 1, "--generations 2 --hide 20 --questions 1")
+def main():
+    settings = ["", "--generations 3 --questions 3 --hide 50", "--generations 6 --questions 10"]
+    for rules, seed, options in itertools.product(genes.WRITTEN, range(8), settings):
+        check(genes.Gene(rules), seed, options)
+    for seed in range(30):
+        check(genes.invented(seed), seed, settings[seed % 3])
+    for questions in range(7, 31):
+        check(genes.Gene("black > brown > cream"), questions,
+              f"--generations {4 + questions // 4} --questions {questions}")
+    check(genes.Gene("black > white"), 1, "--hide 0 --questions 3")
+    check(genes.Gene("black, white"), 1, "--generations 2 --hide 20 --questions 1")
 
-# Every kind of sentence has come up.
-assert reasons.seen.keys() == {
-    *reasons.REASONS, "is", "has a copy of", "leaves",
-    "example", "No coat is hidden.", "None. The coats settle every pair."}, reasons.seen
+    # Every kind of sentence has come up.
+    assert reasons.seen.keys() == {
+        *reasons.REASONS, "is", "has a copy of", "leaves",
+        "example", "No coat is hidden.", "None. The coats settle every pair."}, reasons.seen
+
+
+if __name__ == "__main__":
+    main()
