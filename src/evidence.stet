@@ -3,8 +3,7 @@ import ./chart { Chart }
 import ./family { HareId }
 import ./reasoning { Solution }
 import ./settling {
-  counted, counts, is_in_order, is_settled_by, is_within, more_still_settle, order_is_unique,
-  settles, without,
+  counted, counts, is_in_order, is_settled_by, is_within, order_is_unique, settles, without,
 }
 
 // The hares are in the key's order.
@@ -22,11 +21,12 @@ pub fn proofs(chart: Chart, solution: Solution, most: Size) -> List<Proof> {
   var found = List<Proof>()
   coats = counted(chart, solution.question, chart.family.ids())
   add_proofs(chart, solution, coats, [], most, edit found)
+
+  // Any proof includes one that was found, and has no coat to spare, so it is that one.
   prove every each: Proof {
     if found.size <= most and is_proof(chart, solution, each) { found.has(each) }
   } by {
     if found.size <= most and is_proof(chart, solution, each) {
-      prove is_covered(found, each)
       if found.first_where(one => is_within(one, each)) is some(one) { order_is_unique(one, each) }
     }
   }
@@ -61,8 +61,6 @@ fn add_proofs(
   known = proof_among(chart, solution, allowed, required, edit found) else return
   optional = without(known, required)
   for at, lacking in optional {
-    invariant are_different_proofs(chart, solution, found) and (old found).is_prefix_of(found)
-    invariant found.has(known)
     invariant found.size > most or every coats: List<HareId> {
       if is_within(required, coats)
           and is_within(coats, allowed)

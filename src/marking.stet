@@ -5,8 +5,8 @@ import ./family { HareId }
 import ./question { Answer }
 import ./reasoning { Solution, is_sound }
 import ./settling {
-  are_other_answers, counted, is_settled_by, is_within, more_still_settle, order_is_unique,
-  other_answers, settles, without,
+  are_other_answers, counted, is_settled_by, is_within, order_is_unique, other_answers, settles,
+  without,
 }
 import ./spreadsheet { Response }
 

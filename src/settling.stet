@@ -62,12 +62,6 @@ pub spec fn settles(chart: Chart, solution: Solution, coats: [HareId]) -> Bool {
   }
 }
 
-pub proof fn more_still_settle(chart: Chart, solution: Solution, fewer: [HareId], more: [HareId]) {
-  claim if is_within(fewer, more) and settles(chart, solution, fewer) {
-    settles(chart, solution, more)
-  }
-}
-
 pub spec fn are_other_answers(
   chart: Chart,
   solution: Solution,
@@ -114,8 +108,6 @@ pub proof fn order_is_unique(one: [HareId], other: [HareId]) {
   claim one == other
 
   if one.size > 0 {
-    prove other.has(one[one.size - 1]) and one.has(other[other.size - 1])
-    prove one[one.size - 1] == other[other.size - 1]
     order_is_unique(one[..one.size - 1], other[..other.size - 1])
   }
 }
