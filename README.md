@@ -32,6 +32,45 @@ about 7 generations. The sheet does at about 9 generations with six questions, 6
 or 4 generations with 20. A gene with more coats gets there about a generation sooner. From about 5
 generations, some families are also too wide.
 
+## Marking
+
+    out/hares --seed 1 --proofs
+    out/hares --seed 1 --mark class.csv
+
+Give one or the other, with `--seed` and the puzzle's other options. Neither saves anything. If the
+folder (`--out`, or this one) has a sheet with that number that isn't this puzzle's, the run names it
+and stops, since you've probably left out an option.
+
+Some coats *settle* a question if, with all others hidden, every history that fits gives the same
+answer, however long the reasoning. The asked hare's own coat is always given, and is never listed or
+counted. A *proof* is a set of shown coats that settles the question with none to spare.
+
+`--proofs` prints each question, its answer and every proof, shortest first, unless it has more than 20.
+
+`--mark` reads a spreadsheet that's saved as CSV in UTF-8. It has a row of headings that starts with
+"Name", and then a row for each student, with two cells for each question. For two questions:
+
+    Name,1,Coats,2,Coats
+    Ada,cb,Elder,Black,"Queenie, Sorrel and Rosie"
+
+A pair's letters may be in either order, and so may a coat's patches. Case only matters in a pair. Y and
+N mean yes and no. Hares, such as Aster 2, are separated by commas, spaces or "and". Repeats and hidden
+hares are ignored. It prints each student's score, and then how many were right and how many got both
+points on each question. A question is worth two points, unless a line below applies. Then the first
+such line is printed.
+
+| Line | When | Points |
+|-|-|-|
+| `no answer` | The answer is empty. | 0 |
+| `wrong: "bb", not bc` | It's anything but the right one. | 0 |
+| `no such hare: "Eldr"` | A name isn't on the chart. | 1 |
+| `not proved: it could also be BB or Bb` | The coats don't settle it. | 1 |
+| `padded` | They outnumber the key's, and three can be left out together. | 1 |
+
+A usual puzzle with 150 students takes a tenth of a second. With 100 generations and 200 questions,
+`--proofs` takes about 50 seconds, and 150 students take two minutes. Many versions are slower: with 25,
+it's a few seconds and a minute. With 50, `--proofs` takes one to six minutes, and a class longer still.
+
 ## Your own gene
 
     out/hares --masks "B=black > b=white" --generations 3 --questions 4
@@ -42,11 +81,11 @@ Each version masks those after it, and commas separate chains. If neither of a h
 the other, it has patches of both. `B=` chooses a version's letter, and `#c8d0ff` gives its color,
 which common color names don't need. `--help` lists the options and their defaults.
 
-The exit code is 1 if no family had enough questions to ask, 2 for a mistake in the options, and 3 if
-a page couldn't be saved, or another is in the way. A usual puzzle takes a moment. `--generations` can
-be at most 100, which takes a few seconds, or about 45 with 200 questions. A gene with 51 versions
-takes 20 to 40 seconds, and finding that there aren't enough questions can take ten times as long as
-making a puzzle.
+The exit code is 1 if no family had enough questions to ask, 2 for a mistake in the options or the
+spreadsheet, and 3 if a page couldn't be saved, another is in the way, or the sheet isn't this puzzle's.
+A usual puzzle takes a moment. `--generations` can be at most 100, which takes a few seconds, or about
+45 with 200 questions. A gene with 51 versions takes 10 to 40 seconds, and finding that there aren't
+enough questions can take ten times as long as making a puzzle.
 
 ## What's proved
 
@@ -70,6 +109,19 @@ It's also proved that the program never writes over a file, and removes none unl
 in order, leave no page too tall unless it has a single section, and make as few pages as any cuts
 could. Measuring the sections and putting them on the pages is only tested.
 
+For marking, these are proved:
+
+- Given a right answer and the hares that a student named, the coats are accepted exactly when they
+  settle the question, so a likely ratio never counts. Otherwise the other answers are exactly those
+  that the coats allow. They're called padded exactly when the table above says.
+- A right answer with the key's own hares gets both points.
+- The proofs that are found for a question are all proofs, and all different. Unless more than 20 are
+  found, none is missing.
+- Neither `--proofs` nor `--mark` creates, changes or removes a file or a folder.
+
+Reading the spreadsheet and the words in its cells, adding up the points, the order and wording of
+what's printed, and the check of the sheet are only tested.
+
 The proofs about puzzles start once `--masks` has been read, and stop at the puzzle's data, before
 it's put into words and pictures. They don't say that the program finishes, or that it never crashes.
 Apart from them, package.stet lets only src/main.stet read the clock or fresh random numbers.
@@ -89,6 +141,9 @@ student would. It checks the sheet's sentences and legend against the teacher's 
 chart by another method. Then it checks each sentence of the key's reasoning, each small picture and
 each line of the solved page. It also checks that the key's pages have every answer once and in order,
 and fit the paper on as few pages as they can.
+
+test/teacher.py reads 27 puzzles in the same way, and works out `--proofs` and the marks of a made-up
+class by that other method. Some of its students copy the key's own words.
 
 test/readable.py measures those pages, and those of very large puzzles and very long names, with
 Helvetica's real widths. Everything has to be on the page, no text may overlap other text, and no
