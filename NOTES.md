@@ -1,11 +1,9 @@
 # Notes
 
 ## Open questions about the spec
-- **Does the row of headings need the right number of cells too?** Here it does, like any row, so a
-  spreadsheet for another number of questions is refused at its headings. Only the first heading's
-  words are read, and it has to be just "Name", in any case.
-- **Is "the first name that differs" by the key's order or the alphabet's?** Here it's the key's, in
-  which Xanthe comes before Elder 2. They only differ in a family of more than 26 hares.
+- **What if `--cover` hides a coat that a question can't do without?** The ticket keeps the questions,
+  but rule 2 forbids asking one that the chart doesn't settle. So the run is refused with exit code 2,
+  and names the first such question. No question is dropped or swapped.
 
 ## Rules that must always hold
 1. Every young hare gets exactly one copy of the gene from each parent, and every coat on the chart
@@ -35,6 +33,9 @@
 14. A list of proofs has every proof, and nothing else. A proof is a set of shown coats that settles
     the question with none to spare. The asked hare's own coat is never listed or counted.
 15. Neither `--proofs` nor `--mark` creates, changes or removes anything, even with `--replace`.
+16. `--cover` hides the named hares' coats and no others. The family, the questions, their order and
+    their answers stay the same. Without it, every page, proof and mark is as it was before.
+17. The options on the key's last line make the very same pages again.
 
 ## Other rules
 - A question asks for a hare's pair, for its hidden coat, or whether it has a copy of one version.
@@ -42,7 +43,12 @@
 - Masking carries over: if black masks brown and brown masks cream, then black masks cream. So a
   circle, in which a version would mask itself, is refused.
 - Each question is about a different hare, needs at least one relative's coat, and can be solved by
-  handing clues between parents and young a few times. Those with the fewest steps come first.
+  handing clues between parents and young a few times. Those with the fewest steps come first. With
+  `--cover`, the reasoning may be of any length, and may weigh several young of a litter together.
+- With `--cover`, an answer keeps its reasoning unless that cites a covered coat. Then it gets new
+  reasoning from the coats that are left, and "padded" goes by the new key.
+- `--cover` is checked once the plain puzzle is made, and before any file is looked at: first its names,
+  and then the questions. Like any other option, if it's given twice, only the last one counts.
 - A solution has no idle step, but it isn't always the shortest one, or the only one.
 - The family starts with one couple. Two hares of each later generation, except the last, take a mate.
   A litter has two to four young.
@@ -71,6 +77,9 @@
   split, so a chain of over 40 versions can make the first page too tall.
 - `--proofs` and `--mark` make the puzzle first, then compare the sheet, and only then read the
   spreadsheet. A sheet is this puzzle's only if it's the same byte for byte. No other page is looked at.
+- The row of headings needs the right number of cells, like any row. Only the first heading's words are
+  read, and it has to be just "Name", in any case.
+- Hares and proofs are sorted by the key's order, in which Xanthe comes before Elder 2.
 - In a student's coat, "and" has a hyphen on both sides or on neither. A version called "black and tan"
   isn't patches, so "tan and black" is wrong for it.
 - A number belongs to the name before it even after a comma or "and". With no name before it, it's no
