@@ -27,6 +27,19 @@ pub fn solutions(chart: Chart) -> List<Solution> {
   found
 }
 
+// Solves a question that has to be asked, however far its clues have to be handed.
+pub fn solution_of_any_length(chart: Chart, question: Question) -> Solution? {
+  var round = reading_coats(chart)
+  between_relatives = moves_between_relatives(chart.family)
+  while not round.settles(chart, question) {
+    made = round.moves.size
+    round.advance(chart, between_relatives)
+    if round.moves.size == made { return none }
+  }
+
+  solution_by(chart, question, argument_from(chart, round.moves, question))
+}
+
 fn all_questions(chart: Chart) -> List<Question> {
   var asks: List<Ask> = [:pair, :coat]
   for version in chart.gene.versions() { asks.push(:carries(version)) }
@@ -35,9 +48,7 @@ fn all_questions(chart: Chart) -> List<Question> {
 
 // The first round reads the coats. Each later one makes every move that rules out something more.
 fn deduce(chart: Chart) -> List<Round> {
-  coats = chart.family.ids().filter(id => chart.coats[id] is not none).map(id => Move.coat(id))
-  var round = Round { moves: [], known: nothing_known(chart) }
-  round.advance(chart, coats)
+  var round = reading_coats(chart)
   var rounds: List<Round> = [round]
   between_relatives = moves_between_relatives(chart.family)
   for _ in 0..longest_chain {
@@ -46,6 +57,17 @@ fn deduce(chart: Chart) -> List<Round> {
   }
 
   rounds
+}
+
+fn reading_coats(chart: Chart) -> Round {
+  coats = chart.family.ids().filter(id => chart.coats[id] is not none).map(id => Move.coat(id))
+  var round = Round { moves: [], known: nothing_known(chart) }
+  round.advance(chart, coats)
+  round
+}
+
+fn Round.settles(self, chart: Chart, question: Question) -> Bool {
+  question.ask.agreed_answer(chart.gene, @known[question.hare]) is not none
 }
 
 fn Round.advance(edit self, chart: Chart, moves: [Move]) {
@@ -77,12 +99,12 @@ fn moves_between_relatives(hares: Family) -> List<Move> {
 }
 
 fn short_argument(chart: Chart, rounds: [Round], question: Question) -> List<Move>? {
-  depth = try rounds.find_where(
-    round => question.ask.agreed_answer(chart.gene, round.known[question.hare]) is not none
-  )
-  if depth == 0 { return none }
+  depth = try rounds.find_where(round => round.settles(chart, question))
+  if depth == 0 { none } else { argument_from(chart, rounds[depth].moves, question) }
+}
 
-  moves = rounds[depth].moves
+// Returns just those of the moves that the answer needs, in an order that reads well.
+fn argument_from(chart: Chart, moves: [Move], question: Question) -> List<Move> {
   relevant = leading_to(chart.family, moves, question.hare).sorted().map(at => moves[at])
   needed = pruned(chart, question, relevant)
 

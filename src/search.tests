@@ -25,6 +25,18 @@ test "a clue passes through a hidden hare" {
   expect solution.clues.sorted() == [0, 3, 4]
 }
 
+test "a question that has to be asked is solved however far its clue is" {
+  // Only the last of the line shows any white, and every mate is red.
+  line = List<(HareId, Size)>.filled_by(8, at => (2 * at, 1))
+  shown = chart_of("red, white", line, "?, red, ".repeat(8) + "red and white")
+  asked = Question { hare: 0, ask: :carries(1) }
+  expect solution_for(shown, asked.hare, asked.ask) is none
+  solution = solution_of_any_length(shown, asked) else panic("it's settled")
+  expect solution.answer == :carries(true)
+  expect solution.clues.sorted() == [1, 3, 5, 7, 9, 11, 13, 15, 16]
+  expect solution_of_any_length(shown, Question { hare: 0, ask: :pair }) is none
+}
+
 test "every history that gives the clues' coats agrees, and no step is idle" (
   seed: Int,
   rules: Rules,
