@@ -47,8 +47,7 @@ pub fn draw(shown: Chart, columns: [Int], solution: Solution, position: Size) ->
 // Each litter has just the young that a step passes through.
 fn litters_used(hares: Family, solution: Solution) -> List<Litter> {
   var by_parents = Map<Couple, List<HareId>>()
-  for step in solution.steps {
-    young = step.move.young() else continue
+  for young in solution.steps.flat_map(step => step.move.young()) {
     parents = hares.hares[young].parents else panic("a young hare has parents")
     by_parents.get_or_insert(parents, []).push_unique(young)
   }

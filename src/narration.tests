@@ -53,6 +53,15 @@ test "from both parents" {
   ]
 }
 
+test "from several young at once" {
+  shown = chart_of("black > brown > cream", [(0, 3)], "?, ?, brown, black, cream")
+  moves: List<Move> = [:coat(2), :coat(3), :coat(4), :from_litter(2, shown.family.litters()[0])]
+  solution =
+    reasoning.solution_by(shown, Question { hare: 2, ask: :pair }, moves) else panic("it's settled")
+  expect steps_text(shown, solution)[3]
+    == "Try each pair that Aster could have with each that Bramble could have, and keep just the matches that could give all of Conker, Daisy and Elder. That leaves bc for Conker."
+}
+
 test "a long list is shortened only if nothing is lost" {
   series = masks.parse("black > brown > cream")
   pairs = series.pairs()

@@ -1,7 +1,7 @@
 // The small deductions that a student can make, and the check that a list of them settles a
 // question. No deduction counts how many young have a coat.
 import ./chart { Chart, is_inherited, is_inherited_by, matches_coat }
-import ./family { Couple, Family, HareId, Sex }
+import ./family { Couple, Family, HareId, Litter, Sex }
 import ./gene { Gene, Pair, Version }
 import ./question { Answer, Question, is_answer }
 import ./solver { covers }
@@ -12,6 +12,7 @@ pub type Move =
   | from_parents(young: HareId)                      // It has one such copy from each parent.
   | from_young(young: HareId, parent: Sex)           // This parent has one of its copies.
   | from_young_and_mate(young: HareId, parent: Sex)  // It has the one that its mate didn't give.
+  | from_litter(member: HareId, litter: Litter)      // The same two parents had all these young.
 
 // After the move, `left` has the pairs that remain for the hare.
 pub data Step { move: Move, hare: HareId, left: List<Pair> }
@@ -86,6 +87,13 @@ pub fn make_move(chart: Chart, known: [List<Pair>], move: Move) -> Step {
       from_mate = passable(chart.gene, known[mate])
       having_one_of(known[hare], other_copies(chart.gene, known[young], from_mate))
     }
+    :from_litter(_, litter) => {
+      if litter.young.any(id => parents_of(chart.family, id) != litter.parents) {
+        panic("a litter's young are its parents' own")
+      }
+
+      known[hare].filter(pair => solver.has_parents_for(litter, known, hare, pair))
+    }
   }
 
   Step { move, hare, left }
@@ -94,20 +102,21 @@ pub fn make_move(chart: Chart, known: [List<Pair>], move: Move) -> Step {
 // Returns the hare that the move says something about.
 pub fn Move.subject(self, hares: Family) -> HareId {
   match self {
-    :coat(id) | :from_parent(id, _) | :from_parents(id) => id
+    :coat(id) | :from_parent(id, _) | :from_parents(id) | :from_litter(id, _) => id
     :from_young(young, parent) | :from_young_and_mate(young, parent) =>
       parents_of(hares, young).parent(parent)
   }
 }
 
-// Returns the young hare whose birth the move is about, if it's about one.
-pub fn Move.young(self) -> HareId? {
+// Returns the young hares whose births the move is about.
+pub fn Move.young(self) -> List<HareId> {
   match self {
-    :coat(_) => none
+    :coat(_) => []
     :from_parent(young, _)
       | :from_parents(young)
       | :from_young(young, _)
-      | :from_young_and_mate(young, _) => young
+      | :from_young_and_mate(young, _) => [young]
+    :from_litter(_, litter) => litter.young
   }
 }
 
@@ -122,6 +131,7 @@ pub fn Move.sources(self, hares: Family) -> List<HareId> {
       young,
       parents_of(hares, young).parent(parent.opposite()),
     ]
+    :from_litter(member, litter) => litter.members().filter(id => id != member)
   }
 }
 

@@ -1,7 +1,7 @@
 // Finds the questions that a chart settles, each with a short solution. This only proposes moves,
 // and it's `solution_by` that accepts them.
 import ./chart { Chart }
-import ./family { Family, HareId, Sex }
+import ./family { Family, HareId, Litter, Sex }
 import ./gene { Pair }
 import ./question { Ask, Question }
 import ./reasoning { Move, Solution, is_sound, make_move, nothing_known, solution_by }
@@ -27,13 +27,15 @@ pub fn solutions(chart: Chart) -> List<Solution> {
   found
 }
 
-// Solves a question that has to be asked, however far its clues have to be handed.
+// Solves any question that the chart settles, however long the reasoning. A litter's young are only
+// weighed together when no simpler move is left.
 pub fn solution_of_any_length(chart: Chart, question: Question) -> Solution? {
   var round = reading_coats(chart)
   between_relatives = moves_between_relatives(chart.family)
   while not round.settles(chart, question) {
     made = round.moves.size
     round.advance(chart, between_relatives)
+    if round.moves.size == made { round.advance(chart, moves_within_litters(chart.family)) }
     if round.moves.size == made { return none }
   }
 
@@ -96,6 +98,22 @@ fn moves_between_relatives(hares: Family) -> List<Move> {
   }
 
   from_one + from_two
+}
+
+// Those that weigh the fewest young come first, so that they're the ones that pruning keeps.
+fn moves_within_litters(hares: Family) -> List<Move> {
+  hares.litters()
+    .flat_map(litter => groups_of(litter.young).map(young => Litter { ..litter, young }))
+    .filter(group => group.young.size > 1)
+    .sorted_by(group => group.young.size)
+    .flat_map(group => group.members().map(member => Move.from_litter(member, group)))
+}
+
+// Returns every way to choose some of the young. A bred litter has at most four.
+fn groups_of(young: [HareId]) -> List<List<HareId>> {
+  var groups: List<List<HareId>> = [[]]
+  for id in young { groups += groups.map(group => group + [id]) }
+  groups
 }
 
 fn short_argument(chart: Chart, rounds: [Round], question: Question) -> List<Move>? {

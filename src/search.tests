@@ -2,6 +2,7 @@ import random
 import ./breeding
 import ./masks
 import ./samples { Rules, all_histories, chart_of, family_of, model_coat, small_families }
+import ./solver
 
 fn solution_for(shown: Chart, hare: HareId, ask: Ask) -> Solution? {
   solutions(shown).first_where(solution => solution.question == Question { hare, ask })
@@ -37,6 +38,65 @@ test "a question that has to be asked is solved however far its clue is" {
   expect solution_of_any_length(shown, Question { hare: 0, ask: :pair }) is none
 }
 
+test "young may settle together what none of them does alone" {
+  // Each parent has cream for Elder, and one has black for Daisy. So only one could give brown.
+  shown = chart_of("black > brown > cream", [(0, 4)], "?, ?, brown, black, cream, ?")
+  expect solution_for(shown, 2, :pair) is none
+  solution =
+    solution_of_any_length(shown, Question { hare: 2, ask: :pair }) else panic("it's settled")
+  expect solution.answer == :pair(Pair(1, 2))
+  expect solution.clues.sorted() == [2, 3, 4]
+  expect solution.steps.last()?.move.young() == some([2, 3])
+}
+
+fn expect_no_idle_step(shown: Chart, solution: Solution) {
+  moves = solution.steps.map(step => step.move)
+  for at in 0..moves.size {
+    expect solution_by(shown, solution.question, moves[..at] + moves[at + 1..]) is none
+  }
+}
+
+// Returns how many of the solutions weigh a litter's young together.
+fn expect_all_solved(shown: Chart) -> Int {
+  options = solver.possible_pairs(shown)
+  var weighing = 0
+  for asked in all_questions(shown) {
+    found = solution_of_any_length(shown, asked)
+    expect found?.answer == asked.ask.agreed_answer(shown.gene, options[asked.hare])
+    solution = found else continue
+    expect_no_idle_step(shown, solution)
+    if solution.steps.any(step => step.move is :from_litter(_, _)) { weighing += 1 }
+  }
+
+  weighing
+}
+
+test "a question is solved exactly when the chart settles it" (
+  seed: Int,
+  rules: Rules,
+  hidden: breeding.Percent,
+) {
+  var rng = random.new(seed)
+  coat_gene = masks.parse(rules.text)
+  hares = breeding.random_family(3, edit rng)
+  history = breeding.random_history(coat_gene, hares, edit rng)
+  _ = expect_all_solved(breeding.hide_coats(coat_gene, hares, history, hidden, edit rng))
+}
+
+test "so it is when both parents are hidden, which often takes several young" {
+  var rng = random.new(1), weighing = 0
+  coat_gene = masks.parse(each("black > brown > cream", "red, white, black, cream"))
+  hares = family_of([(0, 4)])
+  for _ in 0..60 {
+    history = breeding.random_history(coat_gene, hares, edit rng)
+    var shown = breeding.hide_coats(coat_gene, hares, history, 10, edit rng)
+    for parent in 0..2 { shown.coats[parent] = none }
+    weighing += expect_all_solved(shown)
+  }
+
+  expect weighing > 0
+}
+
 test "every history that gives the clues' coats agrees, and no step is idle" (
   seed: Int,
   rules: Rules,
@@ -59,9 +119,6 @@ test "every history that gives the clues' coats agrees, and no step is idle" (
       }
     }
 
-    moves = solution.steps.map(step => step.move)
-    for at in 0..moves.size {
-      expect solution_by(shown, solution.question, moves[..at] + moves[at + 1..]) is none
-    }
+    expect_no_idle_step(shown, solution)
   }
 }
