@@ -8,6 +8,15 @@ import ./gene { Coat, Gene, Pair, gives_coat, has_one_from_each }
 pub data Chart { gene: Gene, family: Family, coats: List<Coat?> }
   where coats.size == family.hares.size
 
+// Returns those of the named hares whose coats are shown, once each and in the key's order.
+pub fn Chart.shown_among(self, named: [HareId]) -> List<HareId> {
+  @family.ids().filter(id => named.has(id) and @coats[id] is not none)
+}
+
+pub fn Chart.hiding(self, hares: [HareId]) -> Chart {
+  Chart { ..self, coats: @family.ids().map(id => if hares.has(id) { none } else { @coats[id] }) }
+}
+
 // This lets tests try out `fits`, on which the other claims rest.
 pub fn Chart.allows(self, history: [Pair]) -> Bool {
   claim result == fits(self, history)

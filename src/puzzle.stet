@@ -2,10 +2,12 @@
 import random { Rng }
 import ./breeding { Generations, Percent }
 import ./chart { Chart, fits }
+import ./family { HareId }
 import ./gene { Gene, Pair }
 import ./question { Ask, Question }
 import ./reasoning { Solution, is_right_in, is_sound }
 import ./search
+import ./settling { is_settled_by }
 
 pub type QuestionCount = Int where it >= 1, "has to be at least 1"
 pub data Recipe { gene: Gene, generations: Generations, hidden: Percent, questions: QuestionCount }
@@ -36,6 +38,9 @@ pub type Puzzle {
 // No family had enough hares to ask about. `most` is the most that any had.
 pub data TooFewQuestions { most: Size }
 
+// The coats that are left allow another answer to this question. `position` counts from 0.
+pub data Unsettled { position: Size }
+
 const families_to_compare = 40
 const families_to_try = 400
 
@@ -55,6 +60,27 @@ pub fn Puzzle.new(recipe: Recipe, seed: Int) -> Puzzle {
 }
 
 pub fn Puzzle.questions(self) -> List<Question> { @solutions.map(solution => solution.question) }
+
+// Returns the same puzzle with these hares' coats hidden too. Fails at the first question that the
+// other coats don't settle.
+pub fn Puzzle.covering(self, hares: [HareId]) -> Puzzle {
+  shown = @chart.hiding(hares)
+  var solutions = List<Solution>()
+  for position, earlier in @solutions {
+    solutions.push(solution_on(shown, earlier) else fail Unsettled { position })
+  }
+
+  Puzzle { chart: shown, solutions, history: @history }
+}
+
+// An answer keeps its reasoning for as long as all of its clues are shown.
+fn solution_on(shown: Chart, earlier: Solution) -> Solution? {
+  if earlier.clues.all(id => shown.coats[id] is not none) { return earlier }
+  if not is_settled_by(shown, earlier, shown.family.ids()) { return none }
+  found = search.solution_of_any_length(shown, earlier.question)
+    else panic("a question that's settled has a solution")
+  found
+}
 
 // This may have fewer questions than the recipe asks for.
 fn random_puzzle(recipe: Recipe, edit rng: Rng) -> Puzzle {
