@@ -4,6 +4,8 @@ import io
 import system
 import unicode
 import ./breeding { Generations, Percent }
+import ./cells { Register }
+import ./family { HareId }
 import ./filing { Pages }
 import ./findings
 import ./key
@@ -25,6 +27,7 @@ data Options {
   generations: Generations = 4,           // how many generations to breed, up to 100
   questions: QuestionCount = 6,           // how many questions to ask
   hide: Percent = 30,                     // how many of the coats to hide
+  cover: Text?,                           // hide these hares' coats too, as in "Dock, Ned"
   seed: Seed?,                            // the puzzle's number, to make the same one again
   out: cli.File?,                         // where to save it, if not in this folder
   replace: Bool,                          // replace a saved puzzle that has the same --seed
@@ -33,11 +36,13 @@ data Options {
 }
   where seed is not none or not proofs, "--proofs needs the puzzle's --seed",
     seed is not none or mark is none, "--mark needs the puzzle's --seed",
+    seed is not none or cover is none, "--cover needs the puzzle's --seed",
     not proofs or mark is none, "--proofs and --mark can't be given together"
 
 Options is cli.Cli {
   masks as "--masks RULES",
   hide as "--hide PERCENT",
+  cover as "--cover NAMES",
   out as "-o --out FOLDER",
   mark as "--mark FILE"
 }
@@ -149,12 +154,20 @@ fn help_to_mark(made: Puzzle, seed: Seed, folder: Path, answers: cli.File?) -> u
   0
 }
 
+// Returns the hares that --cover newly hides, in the key's order.
+fn Options.hares_to_cover(self, plain: Puzzle) -> List<HareId> {
+  written = @cover else return []
+  named = Register(plain.chart.family).hares_in(unicode.words(written).join(" "))
+  plain.chart.shown_among(named)
+}
+
 // Rules that were accepted have no quote in them. They may have spaces that a page can't show, or
 // start with a hyphen, which is only taken after an equals sign.
-fn Options.text(self, seed: Seed) -> Text {
+fn Options.text(self, seed: Seed, covered: [Text]) -> Text {
   spaced = @masks.replace(">", " > ").replace(",", ", ")  // This lets a long line wrap.
   rules = unicode.words(spaced).join(" ")
-  "--seed {seed} --masks='{rules}' --generations {@generations} --questions {@questions} --hide {@hide}"
+  ending: Text = if covered.is_empty() { "" } else { " --cover='{covered.join(", ")}'" }
+  "--seed {seed} --masks='{rules}' --generations {@generations} --questions {@questions} --hide {@hide}{ending}"
 }
 
 fn report(exit_code: u8, message: Str) -> u8 {
@@ -176,10 +189,22 @@ fn main() -> u8 {
   // A fresh seed is drawn again if it turns out to be an earlier puzzle's.
   loop {
     seed: Seed = options.seed else Random.below(fresh_seeds)
-    made = Puzzle(recipe, seed) catch e {
+    plain = Puzzle(recipe, seed) catch e {
       return report(
         1,
         "the families that were bred had at most {e.most.with_noun("question", "questions")} to ask, not {recipe.questions}. Try fewer --questions, more --generations or another --hide",
+      )
+    }
+
+    covered = options.hares_to_cover(plain) catch e {
+      return report(2, "--cover: no such hare: \"{e.name}\"")
+    }
+
+    made = plain.covering(covered) catch e {
+      asked = plain.chart.family.name(plain.questions()[e.position].hare)
+      return report(
+        2,
+        "--cover: the coats that are left don't settle question {e.position + 1}, about {asked}. Cover fewer hares. Without --cover, --proofs lists the relatives that settle it",
       )
     }
 
@@ -190,7 +215,7 @@ fn main() -> u8 {
     pages = Pages {
       seed,
       sheet: sheet.svg(made.chart, made.questions(), seed),
-      key: key.pages(made, seed, options.text(seed)),
+      key: key.pages(made, seed, options.text(seed, covered.map(id => made.chart.family.name(id)))),
       solved: findings.svg(made.chart, made.questions(), seed),
     }
 
