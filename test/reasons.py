@@ -1,5 +1,6 @@
 """Follows the key's reasoning, a sentence at a time."""
 import collections
+import itertools
 import re
 
 from reading import items
@@ -20,6 +21,10 @@ REASONS = {
                            rf"so \1 got {LETTERS} from (her|his) {ROLE}, {NAME}",
 }
 
+# Only a covered puzzle may need this one.
+FROM_LITTER = (rf"Try each pair that {NAME} could have with each that {NAME} could have, "
+               r"and keep just the matches that could give (both|all of) ([^.]+)")
+
 OUTCOME = (r"(?:(?:, so|\. So) (?P<who>s?he|[A-Z][a-z]+(?: \d+)?) (?P<verb>is|has a copy of) (?P<list>[^.]+)"
            r"|\. That leaves (?P<left>[^.]+) for (?P<whom>[^.]+))\. ?")
 
@@ -37,9 +42,10 @@ class Reader:
 
     def follow(self, words):
         """Reads all the steps, and returns the words after them."""
-        for kind, pattern in REASONS.items():
+        for kind, pattern in [*REASONS.items(), ("from_litter", FROM_LITTER)]:
             if step := re.match(pattern + OUTCOME, words):
-                hare, pairs = getattr(self, kind)(*step.groups()[:-5])
+                member = [step["who"] or step["whom"]] if kind == "from_litter" else []
+                hare, pairs = getattr(self, kind)(*step.groups()[:-5], *member)
                 assert self.known[hare] - pairs, f"an idle step: {step[0]}"
                 self.known[hare] &= pairs
                 assert self.refers_to(step["who"] or step["whom"], hare), step[0]
@@ -92,6 +98,19 @@ class Reader:
         rest = {b for pair in self.known[young] for a, b in (pair, pair[::-1]) if a in from_mate}
         assert sorted(items(letters)) == sorted(rest), (young, letters)
         return parent, self.having_one_of(rest)
+
+    def from_litter(self, mother, father, amount, names, member):
+        litter = items(names)
+        assert len(set(litter)) == len(litter) > 1 and (amount == "both") == (len(litter) == 2)
+        for young in litter:
+            self.check_parent(mother, "mother", young)
+            self.check_parent(father, "father", young)
+        pairs = set()
+        for hers, his in itertools.product(self.known[mother], self.known[father]):
+            born = self.chart.young_of(hers, his)
+            if all(born & self.known[young] for young in litter):
+                pairs |= {mother: {hers}, father: {his}, **dict.fromkeys(litter, born)}[member]
+        return member, pairs
 
     def check_parent(self, parent, role, young):
         assert self.chart.sexes[parent] == role

@@ -9,6 +9,7 @@ expect_answers() {
 }
 
 "$PROGRAM" --help | grep -q usage
+"$PROGRAM" --help | grep -q -- '--cover NAMES'
 
 "$PROGRAM" --seed 1
 expect_answers 1 6
@@ -67,6 +68,13 @@ awk -v everyone="$everyone" '
 test "$(head -n 2 marks.txt)" = "Brief: 100 of 100
 Padded: 50 of 100"
 test "$(grep -c '\. padded$' marks.txt)" = 50
+
+# Every numbered hare is covered, except those that are asked about or in a listed proof.
+grep -o '[A-Z][a-z]* [0-9][0-9]*' proofs.txt > needed.txt
+spare=$(echo "$everyone" | grep -o '[A-Z][a-z]* [0-9][0-9]*' | grep -vxFf needed.txt)
+"$PROGRAM" --seed 2 --generations 100 --questions 50 --cover "$spare" --replace
+expect_answers 2 50
+test "$(grep -c '>hidden<' hares-2-sheet.svg)" -gt 500
 
 # A line can't wrap inside this name.
 "$PROGRAM" --seed 5 --masks "$(seq -f 'moonlit-%g' -s - 10)#c8d0ff > black"

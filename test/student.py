@@ -149,12 +149,12 @@ def check_sheet(sheet, chart, questions, seed):
         + f"Puzzle {seed}").split()
 
 
-def check_options(chart, options):
+def check_options(chart, options, covered):
     words = options.split()
     asked = {"--generations": 4, "--questions": 6, "--hide": 30} | dict(zip(words[::2], map(int, words[1::2])))
     assert len({y for _, y in chart.names}) == asked["--generations"]
     assert len(chart.badges) == asked["--questions"]
-    hidden = len(chart.sexes) - len(chart.coats)
+    hidden = len(chart.sexes) - len(chart.coats) - len(covered)
     assert abs(100 * hidden - asked["--hide"] * len(chart.sexes)) <= 50
 
 
@@ -275,11 +275,15 @@ def read_sheet(sheet, gene):
     return sentences, letters, chart, questions
 
 
-def check(gene, seed, options):
-    print(gene.rules, seed, options)
-    printed = subprocess.run(
-        [os.environ["PROGRAM"], "--masks", gene.rules, "--seed", str(seed), "--replace", *options.split()],
-        check=True, stdout=subprocess.PIPE, text=True).stdout
+def command(gene, seed, options, covered=()):
+    return [os.environ["PROGRAM"], "--masks", gene.rules, "--seed", str(seed), "--replace", *options.split(),
+            *(["--cover", " ".join(covered)] if covered else [])]
+
+
+def check(gene, seed, options, covered=()):
+    """Returns the chart, the questions, the key's answers and its last line."""
+    print(gene.rules, seed, options, *covered)
+    printed = subprocess.check_output(command(gene, seed, options, covered), text=True)
     names = re.findall(r"hares\S+svg", printed)
     assert sorted(names) == sorted(glob.glob(f"hares-{seed}-*"))
     sheet, *key, solved = (ElementTree.parse(name).getroot() for name in names)
@@ -290,9 +294,9 @@ def check(gene, seed, options):
     coat_of = chart.coat_of
     assert len(questions) == len(chart.badges) == len(set(chart.badges.values())) > 0
     check_sheet(sheet, chart, questions, seed)
-    check_options(chart, options)
+    check_options(chart, options, covered)
 
-    keys_sentences, _, *entries, _ = paper.check_key(key, seed)
+    keys_sentences, _, *entries, last_line = paper.check_key(key, seed)
     assert prose(keys_sentences) == sentences
     for number, (question, entry) in enumerate(zip(questions, entries, strict=True), 1):
         check_question(chart, letters, chart.badges[number], question)
@@ -304,6 +308,7 @@ def check(gene, seed, options):
     for part in "coats", "litters", "sexes", "badges":
         assert getattr(solved_chart, part) == getattr(chart, part), part
     check_solved(solved_chart, family, " ".join(map(prose, lines)))
+    return chart, questions, entries, last_line
 
 
 def main():

@@ -137,5 +137,9 @@ for rules, seed in itertools.product(genes.WRITTEN, range(3)):
 for seed in 19, 383:
     check("black, white, cream", seed, "--generations 5 --questions 4 --hide 15")
 
+# The plain key cites Conker's and Jack's coats, and asks about Myrtle.
+for names in "Conker,Jack", "Myrtle":
+    check("black > brown > cream", 1, f"--cover {names}", students=50)
+
 # Every line has come up, and so have a list of just 20 proofs and one that's longer.
 assert seen.keys() >= {"None", "no answer", "wrong", "no such hare", "not proved", "padded", 20, 21}, seen
