@@ -10,10 +10,19 @@ pub data Chart { gene: Gene, family: Family, coats: List<Coat?> }
 
 // Returns those of the named hares whose coats are shown, once each and in the key's order.
 pub fn Chart.shown_among(self, named: [HareId]) -> List<HareId> {
+  claim every id: HareId {
+    result.has(id) == (named.has(id) and id < @coats.size and @coats[id] is not none)
+  }
+
   @family.ids().filter(id => named.has(id) and @coats[id] is not none)
 }
 
 pub fn Chart.hiding(self, hares: [HareId]) -> Chart {
+  claim is_covered_by(self, hares, result)
+  claim every history: List<Pair> {
+    if fits(self, history) { fits(result, history) }
+  }
+
   Chart { ..self, coats: @family.ids().map(id => if hares.has(id) { none } else { @coats[id] }) }
 }
 
@@ -38,6 +47,15 @@ pub fn Chart.allows(self, history: [Pair]) -> Bool {
 pub spec fn fits(chart: Chart, history: [Pair]) -> Bool {
   is_inherited(chart.gene, chart.family, history)
     and every id in 0..history.size { matches_coat(chart, history, id) }
+}
+
+// The hares' coats are hidden, and nothing else differs.
+pub spec fn is_covered_by(plain: Chart, hares: [HareId], covered: Chart) -> Bool {
+  identical(covered.gene, plain.gene)
+    and identical(covered.family, plain.family)
+    and every id, coat in covered.coats {
+      if hares.has(id) { coat is none } else { coat == plain.coats[id] }
+    }
 }
 
 pub spec fn is_inherited(gene: Gene, family: Family, history: [Pair]) -> Bool {

@@ -1,7 +1,7 @@
 // Breeds many families, and keeps the one that makes the best puzzle.
 import random { Rng }
 import ./breeding { Generations, Percent }
-import ./chart { Chart, fits }
+import ./chart { Chart, fits, is_covered_by }
 import ./family { HareId }
 import ./gene { Gene, Pair }
 import ./question { Ask, Question }
@@ -64,6 +64,20 @@ pub fn Puzzle.questions(self) -> List<Question> { @solutions.map(solution => sol
 // Returns the same puzzle with these hares' coats hidden too. Fails at the first question that the
 // other coats don't settle.
 pub fn Puzzle.covering(self, hares: [HareId]) -> Puzzle {
+  claim if succeeds { is_covered_by(@chart, hares, result.chart) }
+  claim if succeeds {
+    result.solutions.size == @solutions.size
+      and every at, solution in result.solutions { is_same_answer(solution, @solutions[at]) }
+  }
+
+  // Covering nobody changes nothing.
+  claim if hares.is_empty() {
+    succeeds and result.chart.coats == @chart.coats and result.solutions == @solutions
+  }
+
+  // The teacher is only refused if a student really couldn't tell an answer from the sheet.
+  claim fails == any solution in @solutions { not is_settled_on(@chart.hiding(hares), solution) }
+
   shown = @chart.hiding(hares)
   var solutions = List<Solution>()
   for position, earlier in @solutions {
@@ -71,6 +85,16 @@ pub fn Puzzle.covering(self, hares: [HareId]) -> Puzzle {
   }
 
   Puzzle { chart: shown, solutions, history: @history }
+}
+
+spec fn is_same_answer(one: Solution, other: Solution) -> Bool {
+  one.question == other.question and one.answer == other.answer
+}
+
+spec fn is_settled_on(shown: Chart, solution: Solution) -> Bool {
+  every history: List<Pair> {
+    if fits(shown, history) { is_right_in(shown.gene, solution, history) }
+  }
 }
 
 // An answer keeps its reasoning for as long as all of its clues are shown.

@@ -87,13 +87,7 @@ pub fn make_move(chart: Chart, known: [List<Pair>], move: Move) -> Step {
       from_mate = passable(chart.gene, known[mate])
       having_one_of(known[hare], other_copies(chart.gene, known[young], from_mate))
     }
-    :from_litter(_, litter) => {
-      if litter.young.any(id => parents_of(chart.family, id) != litter.parents) {
-        panic("a litter's young are its parents' own")
-      }
-
-      known[hare].filter(pair => solver.has_parents_for(litter, known, hare, pair))
-    }
+    :from_litter(_, litter) => solver.suiting_young(chart, litter, known, hare)
   }
 
   Step { move, hare, left }

@@ -30,6 +30,8 @@ pub fn solutions(chart: Chart) -> List<Solution> {
 // Solves any question that the chart settles, however long the reasoning. A litter's young are only
 // weighed together when no simpler move is left.
 pub fn solution_of_any_length(chart: Chart, question: Question) -> Solution? {
+  claim if result is some(solution) { solution.question == question and is_sound(chart, solution) }
+
   var round = reading_coats(chart)
   between_relatives = moves_between_relatives(chart.family)
   while not round.settles(chart, question) {

@@ -1,7 +1,7 @@
 // Works out everything that a chart implies.
 part proofs/solver
 
-import ./chart { Chart, fits, is_inherited_by, matches_coat }
+import ./chart { Chart, fits, is_inherited, is_inherited_by, matches_coat }
 import ./family {
   Family, HareId, Litter, are_litters_of, end_of, is_litter_of, link, newcomer, reach,
 }
@@ -106,9 +106,54 @@ fn suiting_litter(
   options[member].filter(pair => has_parents_for(litter, options, member, pair))
 }
 
+// The same as a step in an argument, which may use just some of the coats and some of the young.
+pub fn suiting_young(
+  chart: Chart,
+  litter: Litter,
+  options: [List<Pair>],
+  member: HareId,
+) -> List<Pair> {
+  require options.size == chart.coats.size and member < options.size and litter.young.size > 0
+  require litter.young.all(
+    id => id < options.size and chart.family.hares[id].parents == some(litter.parents)
+  )
+
+  claim every history: List<Pair> {
+    if is_inherited(chart.gene, chart.family, history) and covers(options, history) {
+      result.has(history[member])
+    }
+  }
+
+  prove every history: List<Pair> {
+    if is_inherited(chart.gene, chart.family, history) and covers(options, history) {
+      suits(
+        litter,
+        options,
+        member,
+        history[member],
+        history[litter.parents.mother],
+        history[litter.parents.father],
+      )
+    }
+  }
+
+  prove every history: List<Pair> {
+    if is_inherited(chart.gene, chart.family, history) and covers(options, history) {
+      is_suited(litter, options, member, history[member])
+    }
+  }
+
+  left = options[member].filter(pair => has_parents_for(litter, options, member, pair))
+  prove every pair in options[member] {
+    if is_suited(litter, options, member, pair) { left.has(pair) }
+  }
+
+  left
+}
+
 // Looks for pairs for the mother and the father that could give the whole litter, if `member` has
 // `pair`. Looking at one young hare at a time would miss what they only imply together.
-pub fn has_parents_for(litter: Litter, options: [List<Pair>], member: HareId, pair: Pair) -> Bool {
+fn has_parents_for(litter: Litter, options: [List<Pair>], member: HareId, pair: Pair) -> Bool {
   proved require litter.parents.mother < options.size and litter.parents.father < options.size
   proved require every id in litter.young { id < options.size }
   proved require member < options.size and options[member].has(pair)
