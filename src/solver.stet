@@ -124,6 +124,7 @@ pub fn suiting_young(
     }
   }
 
+  // A history's own mother and father are a match that suits it.
   prove every history: List<Pair> {
     if is_inherited(chart.gene, chart.family, history) and covers(options, history) {
       suits(
@@ -134,12 +135,6 @@ pub fn suiting_young(
         history[litter.parents.mother],
         history[litter.parents.father],
       )
-    }
-  }
-
-  prove every history: List<Pair> {
-    if is_inherited(chart.gene, chart.family, history) and covers(options, history) {
-      is_suited(litter, options, member, history[member])
     }
   }
 
