@@ -75,7 +75,8 @@ fn reason(shown: Chart, known: [List<Pair>], move: Move) -> Text {
       given = letters(shown.gene, other_copies(shown.gene, known[young], copies[1]))
       "{others[0]}'s {parent.opposite().parent}, {others[1]}, can only pass on {gifts[1]}, so {others[0]} got {given} from {young_sex.possessive} {parent.parent}, {name}"
     }
-    :from_litter(_, litter) => {
+    :from_litter(_, siblings) => {
+      litter = siblings.litter(hares)
       (mother, father) = (hares.name(litter.parents.mother), hares.name(litter.parents.father))
       young = listed(litter.young.map(id => hares.name(id)), "and")
       "Try each pair that {mother} could have with each that {father} could have, and keep just the matches that could give {if litter.young.size == 2 { "both" } else { "all of" }} {young}"

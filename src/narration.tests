@@ -55,7 +55,8 @@ test "from both parents" {
 
 test "from several young at once" {
   shown = chart_of("black > brown > cream", [(0, 3)], "?, ?, brown, black, cream")
-  moves: List<Move> = [:coat(2), :coat(3), :coat(4), :from_litter(2, shown.family.litters()[0])]
+  all_three = reasoning.Siblings { eldest: 2, chosen: 0b111 }
+  moves: List<Move> = [:coat(2), :coat(3), :coat(4), :from_litter(2, all_three)]
   solution =
     reasoning.solution_by(shown, Question { hare: 2, ask: :pair }, moves) else panic("it's settled")
   expect steps_text(shown, solution)[3]

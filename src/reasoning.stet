@@ -12,7 +12,11 @@ pub type Move =
   | from_parents(young: HareId)                      // It has one such copy from each parent.
   | from_young(young: HareId, parent: Sex)           // This parent has one of its copies.
   | from_young_and_mate(young: HareId, parent: Sex)  // It has the one that its mate didn't give.
-  | from_litter(member: HareId, litter: Litter)      // The same two parents had all these young.
+  | from_litter(member: HareId, young: Siblings)     // The same two parents had all these young.
+
+// Some of a litter's young. Bit n of `chosen` stands for the hare that's n places after `eldest`. A
+// list here would make every move slower to copy.
+pub data Siblings { eldest: HareId, chosen: u8 }
 
 // After the move, `left` has the pairs that remain for the hare.
 pub data Step { move: Move, hare: HareId, left: List<Pair> }
@@ -87,7 +91,7 @@ pub fn make_move(chart: Chart, known: [List<Pair>], move: Move) -> Step {
       from_mate = passable(chart.gene, known[mate])
       having_one_of(known[hare], other_copies(chart.gene, known[young], from_mate))
     }
-    :from_litter(_, litter) => solver.suiting_young(chart, litter, known, hare)
+    :from_litter(_, young) => solver.suiting_young(chart, young.litter(chart.family), known, hare)
   }
 
   Step { move, hare, left }
@@ -110,7 +114,7 @@ pub fn Move.young(self) -> List<HareId> {
       | :from_parents(young)
       | :from_young(young, _)
       | :from_young_and_mate(young, _) => [young]
-    :from_litter(_, litter) => litter.young
+    :from_litter(_, young) => young.ids()
   }
 }
 
@@ -125,8 +129,22 @@ pub fn Move.sources(self, hares: Family) -> List<HareId> {
       young,
       parents_of(hares, young).parent(parent.opposite()),
     ]
-    :from_litter(member, litter) => litter.members().filter(id => id != member)
+    :from_litter(member, young) => young.litter(hares).members().filter(id => id != member)
   }
+}
+
+pub fn Siblings.ids(self) -> List<HareId> {
+  var ids = List<HareId>()
+  for at in 0..8 {
+    if ((@chosen >> at) & 1) == 1 { ids.push(@eldest + at) }
+  }
+
+  ids
+}
+
+// Returns their litter, without its other young.
+pub fn Siblings.litter(self, hares: Family) -> Litter {
+  Litter { parents: parents_of(hares, @eldest), young: @ids() }
 }
 
 // Returns the versions that a hare with one of these pairs could pass on.

@@ -33,7 +33,10 @@ test "no number of black young shows that their mother is pure" {
     moves += [:coat(young), :from_parents(young), :from_young_and_mate(young, :doe)]
   }
 
-  moves.push(:from_litter(0, shown.family.litters()[0]))
+  for eldest in 2..=54 {
+    moves.push(:from_litter(0, Siblings { eldest, chosen: 0xff }))
+  }
+
   expect answer(shown, 0, :pair, moves) is none
   expect answer(shown, 0, :carries(1), moves) is none
 }
