@@ -21,6 +21,22 @@ Making the very same pages again restores any that are missing. But if the folde
 with that number, even one that you edited, the run changes nothing and names that file. Add
 `--replace` to put the new puzzle in the old one's place. Without `--seed`, it has no effect.
 
+## Covering more coats
+
+    out/hares --seed 1 --cover "Dock, Ned" --replace
+
+That takes the puzzle that the other options make, and hides those hares' coats too, for a harder sheet
+or fewer proofs to mark. The family, the questions, their order and their answers stay the same. It
+needs `--seed`. Names may be in any case, and are separated by commas, spaces or "and". Repeats and hares
+that are already hidden are ignored.
+
+The files keep their names, so it takes `--replace` to save a covered puzzle where the plain one is. The
+key's last line ends with the covered hares. Give the same `--cover` with `--proofs` and `--mark`.
+
+If the key cited a coat that you cover, it gives other reasoning, which may be longer. But if the coats
+that are left don't settle a question, the run names that question and changes nothing. So leave one of
+each question's proofs showing. It may need the asked hare's own coat too, which `--proofs` doesn't list.
+
 ## Printing
 
 A key that's too tall for A4 or US Letter, as most are from ten questions, is split between answers
@@ -82,10 +98,13 @@ the other, it has patches of both. `B=` chooses a version's letter, and `#c8d0ff
 which common color names don't need. `--help` lists the options and their defaults.
 
 The exit code is 1 if no family had enough questions to ask, 2 for a mistake in the options or the
-spreadsheet, and 3 if a page couldn't be saved, another is in the way, or the sheet isn't this puzzle's.
+spreadsheet, or a `--cover` that hides too much, and 3 if a page couldn't be saved, another is in the
+way, or the sheet isn't this puzzle's.
+
 A usual puzzle takes a moment. `--generations` can be at most 100, which takes a few seconds, or about
 45 with 200 questions. A gene with 51 versions takes 10 to 40 seconds, and finding that there aren't
-enough questions can take ten times as long as making a puzzle.
+enough questions can take ten times as long as making a puzzle. `--cover` adds little, except with
+about 50 versions, when an answer that needs new reasoning can take a few seconds.
 
 ## What's proved
 
@@ -103,6 +122,14 @@ each parent, and each coat that's shown is the right one. For every puzzle that 
   history that fits. Nothing possible is ruled out, and nothing impossible is left open.
 - The legend has every pair, under the coat that it gives and no other.
 - There are as many questions as you asked for, and at most 100 generations.
+
+Those hold for a covered puzzle too. And given the hares to cover, it's proved that:
+
+- Their coats are hidden, and the family, the gene and every other coat stay as they were.
+- The questions, their order and their answers stay the same. With nobody to cover, so does the reasoning.
+- They're refused exactly when some history that fits the covered chart gives a question another answer.
+
+Reading the names, which question a refusal names, and the key's last line are only tested.
 
 It's also proved that the program never writes over a file, and removes none unless you give both
 `--seed` and `--replace`. And given the heights of a key's sections, the cuts between pages keep them
@@ -127,7 +154,9 @@ it's put into words and pictures. They don't say that the program finishes, or t
 Apart from them, package.stet lets only src/main.stet read the clock or fresh random numbers.
 
 **Checked on every run:** the search for a short solution isn't proved. Proved code replays the steps
-that it finds, and the program stops before saving anything if they don't settle the question.
+that it finds, and the program stops before saving anything if they don't settle the question. It
+would also stop if it found no steps for a covered question that's settled. That it always finds some is
+only tested.
 
 **Only tested:** reading `--masks`, finding a puzzle at all, the layout, the wording and the drawing,
 that each question is about a different hare and needs a relative's coat, that the reasoning has no
@@ -142,7 +171,10 @@ chart by another method. Then it checks each sentence of the key's reasoning, ea
 each line of the solved page. It also checks that the key's pages have every answer once and in order,
 and fit the paper on as few pages as they can.
 
-test/teacher.py reads 27 puzzles in the same way, and works out `--proofs` and the marks of a made-up
+test/covering.py covers as many coats of 87 puzzles as that method can spare, and checks their pages in
+the same way. One more coat has to be refused, and the key's last line has to make the same pages.
+
+test/teacher.py reads 29 puzzles in the same way, and works out `--proofs` and the marks of a made-up
 class by that other method. Some of its students copy the key's own words.
 
 test/readable.py measures those pages, and those of very large puzzles and very long names, with
