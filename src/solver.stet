@@ -148,7 +148,12 @@ pub fn suiting_young(
 
 // Looks for pairs for the mother and the father that could give the whole litter, if `member` has
 // `pair`. Looking at one young hare at a time would miss what they only imply together.
-fn has_parents_for(litter: Litter, options: [List<Pair>], member: HareId, pair: Pair) -> Bool {
+inline fn has_parents_for(
+  litter: Litter,
+  options: [List<Pair>],
+  member: HareId,
+  pair: Pair,
+) -> Bool {
   proved require litter.parents.mother < options.size and litter.parents.father < options.size
   proved require every id in litter.young { id < options.size }
   proved require member < options.size and options[member].has(pair)
