@@ -108,8 +108,13 @@ about 50 versions, when an answer that needs new reasoning can take a few second
 
 ## What's proved
 
+The proofs are about a puzzle's data. Reading your options, and putting the data into words and
+pictures, are only tested. Nothing proves that the program finishes, or that it never crashes.
+
 A *history* gives each hare a pair of versions. It fits a chart if each young hare has one copy from
-each parent, and each coat that's shown is the right one. For every puzzle that the program makes:
+each parent, and each coat that's shown is the right one.
+
+**For every puzzle, covered or not:**
 
 - The family is a tree. Each mother is a doe and each father a buck, both of the generation above
   their young. One of each couple comes from outside the family, and no hare has two mates.
@@ -118,52 +123,54 @@ each parent, and each coat that's shown is the right one. For every puzzle that 
   history is. So no answer rests on a ratio in a litter.
 - The coats that an answer cites aren't hidden, and they settle it with no help from any other. No
   step of the reasoning rules out a pair that those coats allow.
-- The pairs that are worked out for the solved chart are exactly those that each hare has in some
+- The pairs that are worked out for the solved page are exactly those that each hare has in some
   history that fits. Nothing possible is ruled out, and nothing impossible is left open.
 - The legend has every pair, under the coat that it gives and no other.
 - There are as many questions as you asked for, and at most 100 generations.
 
-Those hold for a covered puzzle too. And given the hares to cover, it's proved that:
+**For `--cover`:**
 
-- Their coats are hidden, and the family, the gene and every other coat stay as they were.
+- The chosen hares' coats are hidden. The family, the gene and every other coat stay as they were.
 - The questions, their order and their answers stay the same. With nobody to cover, so does the reasoning.
-- They're refused exactly when some history that fits the covered chart gives a question another answer.
+- A cover is refused for hiding too much exactly when the coats that are left allow another answer.
 
 Reading the names, which question a refusal names, and the key's last line are only tested.
 
-It's also proved that the program never writes over a file, and removes none unless you give both
-`--seed` and `--replace`. And given the heights of a key's sections, the cuts between pages keep them
-in order, leave no page too tall unless it has a single section, and make as few pages as any cuts
-could. Measuring the sections and putting them on the pages is only tested.
+**For `--proofs` and `--mark`:**
 
-For marking, these are proved:
+- Once an answer is judged right, it's marked `not proved` exactly when the student's coats don't
+  settle the question, so a likely ratio never counts. The other answers on that line are exactly
+  those that the coats allow.
+- Coats are marked `padded` exactly when the table above says.
+- The key's own hares are never marked `not proved` or `padded`.
+- Each set of coats that `--proofs` finds is a proof, and none comes twice. Unless it finds more than
+  20, none is missing.
 
-- Given a right answer and the hares that a student named, the coats are accepted exactly when they
-  settle the question, so a likely ratio never counts. Otherwise the other answers are exactly those
-  that the coats allow. They're called padded exactly when the table above says.
-- A right answer with the key's own hares gets both points.
-- The proofs that are found for a question are all proofs, and all different. Unless more than 20 are
-  found, none is missing.
+Judging whether a student's answer is right is only tested. So are reading the spreadsheet and the
+hares' names, giving and adding up the points, the order of what's printed, and the check of the sheet.
+If the sheet isn't in the folder, nothing checks that your options make the puzzle that the class had.
+
+**For files and pages:**
+
+- No file is written over, and none is removed unless you give both `--seed` and `--replace`.
 - Neither `--proofs` nor `--mark` creates, changes or removes a file or a folder.
+- A long key's answers stay in order, on as few pages as will hold them. A page is only too tall if it
+  has a single section, such as one long answer.
 
-Reading the spreadsheet and the words in its cells, adding up the points, the order and wording of
-what's printed, and the check of the sheet are only tested.
+Measuring the key's sections and putting them on the pages are only tested. So is the rest of saving:
+which pages are refused, restored or removed, and that no failed save, power cut or second run at once
+leaves a sheet beside the wrong key.
 
-The proofs about puzzles start once `--masks` has been read, and stop at the puzzle's data, before
-it's put into words and pictures. They don't say that the program finishes, or that it never crashes.
-Apart from them, package.stet lets only src/main.stet read the clock or fresh random numbers.
+**Checked on every run:** the search for an answer's reasoning isn't proved. Proved code replays the
+steps that it finds, and the program stops before saving anything if they don't settle the question.
+It would also stop if it found no steps for a covered question that has just one answer. That it
+always finds some is only tested.
 
-**Checked on every run:** the search for a short solution isn't proved. Proved code replays the steps
-that it finds, and the program stops before saving anything if they don't settle the question. It
-would also stop if it found no steps for a covered question that's settled. That it always finds some is
-only tested.
-
-**Only tested:** reading `--masks`, finding a puzzle at all, the layout, the wording and the drawing,
-that each question is about a different hare and needs a relative's coat, that the reasoning has no
-idle step, that the sheet gives nothing away, and that a seed gives the same puzzle in every run and
-release. The rest of saving is only tested too: which pages are refused, restored or removed, and that
-no failed save, power cut or second run at once leaves a sheet beside the wrong key. The solver is
-also compared with a list of every history of some small families.
+**Also only tested:** finding a puzzle at all, that each question is about a different hare and needs a
+relative's coat, that the reasoning has no idle step, that the sheet gives nothing away, and that a
+seed gives the same puzzle in every run and release. To help with that last one, package.stet lets only
+src/main.stet read the clock or fresh random numbers. The solver is also compared with a list of every
+history of some small families.
 
 test/student.py reads the saved pages of over 200 puzzles, with genes of two to seven versions, as a
 student would. It checks the sheet's sentences and legend against the teacher's rules, and solves the
