@@ -1,9 +1,7 @@
 # Notes
 
 ## Open questions about the spec
-- **What if `--cover` hides a coat that a question can't do without?** The ticket keeps the questions,
-  but rule 2 forbids asking one that the chart doesn't settle. So the run is refused with exit code 2,
-  and names the first such question. No question is dropped or swapped.
+None.
 
 ## Rules that must always hold
 1. Every young hare gets exactly one copy of the gene from each parent, and every coat on the chart
@@ -48,7 +46,8 @@
 - With `--cover`, an answer keeps its reasoning unless that cites a covered coat. Then it gets new
   reasoning from the coats that are left, and "padded" goes by the new key.
 - `--cover` is checked once the plain puzzle is made, and before any file is looked at: first its names,
-  and then the questions. Like any other option, if it's given twice, only the last one counts.
+  and then the questions, of which a refusal names the first that isn't settled. Like any other option,
+  if it's given twice, only the last one counts.
 - A solution has no idle step, but it isn't always the shortest one, or the only one.
 - The family starts with one couple. Two hares of each later generation, except the last, take a mate.
   A litter has two to four young.
