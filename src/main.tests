@@ -671,3 +671,36 @@ test "a wrong name or a coat that's needed is refused, and no file changes" with
     }
   })
 }
+
+test "one full stop is ignored after an answer or a list, but not after a name" with scenarios {
+  file = """
+    Name,1,Coats,2,Coats,3,Coats,4,Coats,5,Coats,6,Coats
+    Copies the key,bc.,Elder and Larch.,Black.,Queenie and Sorrel.,No.,Myrtle and Pip.,Bc.,"Bramble, Conker and Elder.",Yes.,"Myrtle, Otto and Pip.",Bb.,"Elder, Jack, Queenie and Sorrel."
+    Desk no.,bb.,Elder.,.,Queenie Sorrel,n.,Pip .,Bc,Bramble Dock Eldr.,yes..,Ned Pip,bB.,.
+    """
+
+  expected = """
+    Copies the key: 12 of 12
+    Desk no.: 4 of 12
+      1. wrong: "bb", not bc
+      2. no answer
+      4. no such hare: "Eldr"
+      5. wrong: "yes.", not yes
+      6. not proved: it could also be BB, Bc, bb, bc or cc
+    Question 1: 1 of 2 right, 1 proved
+    Question 2: 1 of 2 right, 1 proved
+    Question 3: 2 of 2 right, 2 proved
+    Question 4: 2 of 2 right, 1 proved
+    Question 5: 1 of 2 right, 1 proved
+    Question 6: 2 of 2 right, 1 proved
+    """
+
+  expect_marks("--seed 1", file, expected)
+}
+
+test "one full stop is ignored after --cover" with scenarios {
+  with_tool(() => {
+    expect pages_of("--seed 1 --cover 'Dock, Ned. '") == pages_of("--seed 1 --cover 'Dock, Ned'")
+    expect run_command("--seed 1 --cover Ned..") == refused(2, "--cover: no such hare: \"Ned.\"")
+  })
+}
