@@ -25,6 +25,13 @@ test "the first line that applies is given" {
   expect marked("Bw", "Fern") == :full
 }
 
+test "a full stop after either cell changes no mark, and isn't quoted back" {
+  answer = each("", "Bw", "wB", "BB", "B.w", ".Bw", "no idea")
+  hares = each("", "Fern", "Gorse", "Fern,", "Fern 2", "Fern. Elder", "Conker Daisy Elder Fern")
+  (one, other) = (each("", ".", " ."), each("", ".", " ."))
+  expect marked(answer + one, hares + other) == marked(answer, hares)
+}
+
 test "two spare coats are allowed, and three aren't" {
   expect marked("Bw", "Conker Daisy Elder") == :full
   expect marked("Bw", "Conker Daisy Elder Aster Holly Conker") == :full
@@ -36,14 +43,15 @@ test "coats aren't padded unless they outnumber the key's, without the asked har
   expect marked("Bw", "Conker Daisy Elder Fern", clues: [0, 2, 3, 6]) == :padded
 }
 
-test "copying the key gets full marks" {
+test "copying the key gets full marks, with or without its full stops" {
   gene = masks.parse(each(Rules.all).text)
   made = Puzzle(Recipe { gene, generations: 5, hidden: 30, questions: 8 }, each(0..3))
   shown = made.chart
+  stop = each("", ".")
   for solution in made.solutions {
     response = Response {
-      answer: narration.answer_text(gene, solution.answer),
-      hares: listed(solution.clues.sorted().map(id => shown.family.name(id)), "and"),
+      answer: narration.answer_text(gene, solution.answer) + stop,
+      hares: listed(solution.clues.sorted().map(id => shown.family.name(id)), "and") + stop,
     }
 
     expect mark(shown, Register(shown.family), solution, response) == :full

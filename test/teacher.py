@@ -104,7 +104,8 @@ def check_marks(args, questions, proofs, students):
         writer.writerow(["Name", *["Answer", "Hares"] * len(questions)])
         for desk in range(students):
             cells, scores, lines = zip(*(each.respond(rng, found) for each, found in zip(questions, proofs)))
-            writer.writerow([f"Desk {desk}", *sum(cells, [])])
+            stop = "." * (desk % 2)
+            writer.writerow([f"Desk {desk}", *(cell + stop for cell in sum(cells, []))])
             points.append(scores)
             seen.update(str(line).split(":")[0] for line in lines)
             expected.append(f"Desk {desk}: {sum(scores)} of {2 * len(scores)}")
