@@ -27,7 +27,7 @@ None.
 12. The key's pages together have every answer once, whole and in order.
 13. Coats are accepted as settling a question exactly when they do: with all others hidden, except the
     asked hare's own, every history that fits gives the same answer. A likely ratio never counts, and
-    copying the key always gets full marks.
+    copying the key always gets full marks, with or without its full stops. No wrong answer gets a point.
 14. A list of proofs has every proof, and nothing else. A proof is a set of shown coats that settles
     the question with none to spare. The asked hare's own coat is never listed or counted.
 15. Neither `--proofs` nor `--mark` creates, changes or removes anything, even with `--replace`.

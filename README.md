@@ -27,8 +27,8 @@ with that number, even one that you edited, the run changes nothing and names th
 
 That takes the puzzle that the other options make, and hides those hares' coats too, for a harder sheet
 or fewer proofs to mark. The family, the questions, their order and their answers stay the same. It
-needs `--seed`. Names may be in any case, and are separated by commas, spaces or "and". Repeats and hares
-that are already hidden are ignored.
+needs `--seed`. Names may be in any case, and are separated by commas, spaces or "and". Repeats, hares
+that are already hidden and one full stop at the end are ignored.
 
 The files keep their names, so it takes `--replace` to save a covered puzzle where the plain one is. The
 key's last line ends with the covered hares. Give the same `--cover` with `--proofs` and `--mark`.
@@ -71,7 +71,9 @@ counted. A *proof* is a set of shown coats that settles the question with none t
 
 A pair's letters may be in either order, and so may a coat's patches. Case only matters in a pair. Y and
 N mean yes and no. Hares, such as Aster 2, are separated by commas, spaces or "and". Repeats and hidden
-hares are ignored. It prints each student's score, and then how many were right and how many got both
+hares are ignored, and so is one full stop at the end of an answer or a list.
+
+It prints each student's score, and then how many were right and how many got both
 points on each question. A question is worth two points, unless a line below applies. Then the first
 such line is printed.
 

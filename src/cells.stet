@@ -1,4 +1,4 @@
-// Reads what a student wrote in a cell, whose white space is already single spaces.
+// Reads what a student wrote in a cell, or the teacher after --cover.
 import unicode
 import ./family { Family, HareId }
 import ./gene { Gene, hyphenated }
@@ -11,6 +11,12 @@ pub data NoSuchHare { name: Text }
 // Each hare's id, by its name's `unicode.name_key`.
 pub type Register { ids: Map<Text, HareId> }
 
+// Returns the words with single spaces, and without the full stop that the key puts after them.
+pub fn tidied(written: Str) -> Text {
+  unicode.words(unicode.trim(written).trim_suffix(".")).join(" ")
+}
+
+// `written` is already tidied.
 pub fn gives_answer(written: Str, coat_gene: Gene, answer: Answer) -> Bool {
   match answer {
     :pair(pair) => {
@@ -37,7 +43,7 @@ pub fn Register.hares_in(self, written: Str) -> List<HareId> {
 
 fn names_in(written: Str) -> List<Text> {
   var names = List<Text>()
-  for word in written.replace(",", " ").words() {
+  for word in tidied(written).replace(",", " ").words() {
     if word.equals_no_case_ascii("and") { continue }
     if word.bytes.all(byte => byte.is_digit()) and not names.is_empty() {
       names[names.size - 1] += " {word}"

@@ -157,8 +157,7 @@ fn help_to_mark(made: Puzzle, seed: Seed, folder: Path, answers: cli.File?) -> u
 // Returns the hares that --cover newly hides, in the key's order.
 fn Options.hares_to_cover(self, plain: Puzzle) -> List<HareId> {
   written = @cover else return []
-  named = Register(plain.chart.family).hares_in(unicode.words(written).join(" "))
-  plain.chart.shown_among(named)
+  plain.chart.shown_among(Register(plain.chart.family).hares_in(written))
 }
 
 // Rules that were accepted have no quote in them. They may have spaces that a page can't show, or

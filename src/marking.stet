@@ -29,10 +29,9 @@ pub fn Mark.points(self) -> Int {
 }
 
 pub fn mark(chart: Chart, register: Register, solution: Solution, response: Response) -> Mark {
-  if response.answer.is_empty() { return :no_answer }
-  if not cells.gives_answer(response.answer, chart.gene, solution.answer) {
-    return :wrong(response.answer)
-  }
+  written = cells.tidied(response.answer)
+  if written.is_empty() { return :no_answer }
+  if not cells.gives_answer(written, chart.gene, solution.answer) { return :wrong(written) }
 
   named = register.hares_in(response.hares) catch e { return :no_such_hare(e.name) }
   mark_hares(chart, solution, named)
