@@ -704,3 +704,43 @@ test "one full stop is ignored after --cover" with scenarios {
     expect run_command("--seed 1 --cover Ned..") == refused(2, "--cover: no such hare: \"Ned.\"")
   })
 }
+
+const turkish = "--masks 'siyah#111111 > gri#888888 > beyaz#ffffff'"
+const greek = "--masks 'μαύρο#111111 > καφέ#884422 > λευκό#ffffff'"
+
+test "a coat in Turkish capitals is right" with scenarios {
+  with_tool(() => {
+    write_file("class.csv", "Name{",".repeat(12)}\nAda,,,SİYAH,Queenie Sorrel,,,,,,,,")
+    expect run_command("--seed 1 {turkish} --mark class.csv").stdout.starts_with("Ada: 2 of 12\n")
+  })
+}
+
+test "a coat in Greek capitals is right" with scenarios {
+  file = """
+    Name,1,Coats,2,Coats,3,Coats
+    Capitals,ab,Ned,ΜΑΥΡΟ,Gilly Jack,Ab,Kestrel Larch Myrtle
+    Copies the key,ab.,Ned and Ulric.,Μαύρο.,Gilly and Jack.,Ab.,"Kestrel, Larch and Myrtle."
+    Slips,ab,Ned,ΚΑΦΕ,Gilly Jack,Ab,Kestrel Larch Myrtle
+    """
+
+  expected = """
+    Capitals: 6 of 6
+    Copies the key: 6 of 6
+    Slips: 4 of 6
+      2. wrong: "ΚΑΦΕ", not μαύρο
+    Question 1: 3 of 3 right, 3 proved
+    Question 2: 2 of 3 right, 2 proved
+    Question 3: 3 of 3 right, 3 proved
+    """
+
+  expect_marks("--seed 5 {greek} --questions 3", file, expected)
+}
+
+test "coats that a student's answer can't tell apart are refused" with scenarios {
+  with_tool(() => {
+    expect run_command("--seed 1 --masks 'kır#111111 > kir#888888 > beyaz#ffffff'") == refused(
+      2,
+      "--masks: \"kır\" and \"kir\" would be marked as the same coat, so rename a version",
+    )
+  })
+}
