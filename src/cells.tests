@@ -1,7 +1,8 @@
 import ./gene { Pair }
 import ./narration
 import ./question { Ask }
-import ./samples { family_of, tricky_names }
+import ./samples { family_of, spellings, tricky_names }
+import ./wording
 
 fn accepted(rules: Str, answer: Answer, tried: [Str]) -> List<Str> {
   tried.filter(written => gives_answer(written, masks.parse(rules), answer))
@@ -25,8 +26,34 @@ expect accepted("black and tan#553311 > white", :coat(:plain(0)), [
   "Black and tan", "black-and-tan", "tan and black",
 ]) == ["Black and tan", "black-and-tan"]
 
-expect accepted("écru#eeddcc > white", :coat(:plain(0)), ["ÉCRU", "e\u{301}cru", "ecru"])
-  == ["ÉCRU", "e\u{301}cru"]
+test "a coat is right in every spelling of its name, and in no other name's" {
+  same = each(spellings)
+  parsed = masks.parse("{each(same)}#808080, white")
+  for written in spellings.flat_map(row => row) {
+    expect gives_answer(written, parsed, :coat(:plain(0))) == same.has(written)
+    expect gives_answer("white and {written}", parsed, :coat(:patched(Pair(0, 1))))
+      == same.has(written)
+  }
+}
+
+test "a coat is right in any case, whichever letter it starts with" {
+  letters = List
+    .filled_by(0x20000, n => u32(n))
+    .filter_map(n => Char.of(n))
+    .filter(c => unicode.is_letter(c) and (unicode.is_lower(c) or unicode.is_upper(c)))
+  for letter in letters {
+    parsed = masks.parse("{letter}x#808080 > white")
+    name = parsed.labels[0].name
+    for written in [
+      "{letter}x",
+      unicode.upper(name),
+      wording.capitalized(name),
+      unicode.nfd(name),
+    ] {
+      expect gives_answer(written, parsed, :coat(:plain(0)))
+    }
+  }
+}
 
 test "the key's words are right for their own answer, and for no other" {
   names = [each(tricky_names), each(tricky_names), each("y", "and", "ßlate", "ışık", "İnci", "2")]

@@ -1,4 +1,4 @@
-import ./samples { tricky_names }
+import ./samples { spellings, tricky_names }
 
 fn coats(rules: Str) -> Text {
   parsed = parse(rules)
@@ -68,6 +68,15 @@ test "whether names clash doesn't depend on the order that they're listed in" {
   (one, other, third) = (each(tricky_names), each(tricky_names), each(tricky_names))
   expect is_accepted([one, other, third]) == is_accepted([other, one, third])
   expect is_accepted([one, other, third]) == is_accepted([one, third, other])
+}
+
+test "two names are refused just if they're spellings of one" {
+  same = each(spellings)
+  one = each(same)
+  for other in spellings.flat_map(row => row) {
+    expect is_accepted([one, other]) == not same.has(other)
+    expect is_accepted([one, "tan", "tan and {other}"]) == not same.has(other)
+  }
 }
 
 test "every letter that looks different can be used, but no more" {

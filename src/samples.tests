@@ -53,6 +53,29 @@ pub const tricky_names: List<Text> = [
   "black and tan and white",
 ]
 
+// Each row has ways to write one name, which differ only in case, in accents on Latin and Greek
+// letters, or in the dot of an i. The marks of other alphabets make a different name.
+pub const spellings: List<List<Text>> = [
+  ["kır", "kir", "KIR", "KİR", "ki\u{307}r", "kîr"],
+  ["kor"],
+  ["écru", "e\u{301}cru", "ÉCRU", "Ecru"],
+  ["açık yeşil", "AÇIK YEŞİL", "acik yesil"],
+  ["trắng", "TRANG"],
+  ["weiß", "WEISS", "WEIẞ"],
+  ["μαύρο", "ΜΑΥΡΟ", "ΜΑΎΡΟ", "μαῦρο"],
+  ["λευκός", "ΛΕΥΚΟΣ", "λευκοσ"],
+  ["rød", "RØD"],
+  ["rod", "röd"],
+  ["серый", "СЕРЫЙ", "серыи\u{306}"],
+  ["серыи"],
+  ["काला"],
+  ["काली"],
+  ["きん"],
+  ["ぎん"],
+  ["חוֹם"],
+  ["חום"],
+]
+
 // These are small enough for the model.
 pub const small_families: List<List<(HareId, Size)>> = [
   [(0, 4)],
