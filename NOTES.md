@@ -81,6 +81,8 @@ None.
 - Hares and proofs are sorted by the key's order, in which Xanthe comes before Elder 2.
 - In a student's coat, "and" has a hyphen on both sides or on neither. A version called "black and tan"
   isn't patches, so "tan and black" is wrong for it.
+- An accent is any mark that Unicode can separate from its letter, so ç is c and å is a. But ø and ł are
+  letters of their own. ß is ss, as it is in capitals. In a hare's name, only case is ignored.
 - A number belongs to the name before it even after a comma or "and". With no name before it, it's no
   such hare. So is "Aster 1".
 - A control character in a student's name or words is printed as U+FFFD, so it can't alter the marks

@@ -69,9 +69,12 @@ counted. A *proof* is a set of shown coats that settles the question with none t
     Name,1,Coats,2,Coats
     Ada,cb,Elder,Black,"Queenie, Sorrel and Rosie"
 
-A pair's letters may be in either order, and so may a coat's patches. Case only matters in a pair. Y and
-N mean yes and no. Hares, such as Aster 2, are separated by commas, spaces or "and". Repeats and hidden
-hares are ignored, and so is one full stop at the end of an answer or a list.
+- A pair's letters may be in either order, and so may a coat's patches.
+- Case only matters in a pair's letters. In the name of a coat or a version, accents on Latin and Greek
+  letters and the dot of an i don't matter either, so SİYAH is siyah and ΜΑΥΡΟ is μαύρο.
+- Y and N mean yes and no.
+- Hares, such as Aster 2, are separated by commas, spaces or "and". Repeats and hidden hares are ignored.
+- One full stop at the end of an answer or a list of hares is ignored.
 
 It prints each student's score, and then how many were right and how many got both
 points on each question. A question is worth two points, unless a line below applies. Then the first
@@ -98,6 +101,9 @@ it's a few seconds and a minute. With 50, `--proofs` takes one to six minutes, a
 Each version masks those after it, and commas separate chains. If neither of a hare's versions masks
 the other, it has patches of both. `B=` chooses a version's letter, and `#c8d0ff` gives its color,
 which common color names don't need. `--help` lists the options and their defaults.
+
+Rules are refused if two coats' names differ only in case, in accents on Latin and Greek letters or in
+the dot of an i, as kır and kir do, since `--mark` couldn't tell them apart.
 
 The exit code is 1 if no family had enough questions to ask, 2 for a mistake in the options or the
 spreadsheet, or a `--cover` that hides too much, and 3 if a page couldn't be saved, another is in the

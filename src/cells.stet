@@ -1,8 +1,8 @@
 // Reads what a student wrote in a cell, or the teacher after --cover.
 import unicode
 import ./family { Family, HareId }
-import ./gene { Gene, hyphenated }
-import ./masks
+import ./gene { Gene }
+import ./masks { coat_key }
 import ./question { Answer }
 
 // The name is as the student wrote it.
@@ -28,9 +28,6 @@ pub fn gives_answer(written: Str, coat_gene: Gene, answer: Answer) -> Bool {
     :carries(false) => written.lower_ascii() is "no" | "n"
   }
 }
-
-// The key starts a coat with a capital, and a Turkish ı wouldn't match its own capital otherwise.
-fn coat_key(name: Str) -> Text { hyphenated(unicode.name_key(unicode.upper(name))) }
 
 pub fn Register.new(hares: Family) -> Register {
   Register { ids: Map.of(hares.ids(), id => (unicode.name_key(hares.name(id)), id)) }

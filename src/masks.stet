@@ -14,6 +14,7 @@ pub type Mistake =
   | shared_letter(Char)
   | alike_letters
   | shared_name(Text)
+  | alike_names(Text, Text)
   | masks_itself(Text)
   | too_few_versions
   | out_of_letters
@@ -30,6 +31,8 @@ pub fn Mistake.message(self) -> Text {
     :shared_letter(letter) => "two versions have the letter {letter}"
     :alike_letters => "a capital I and a small l look the same on the page, so change one of them"
     :shared_name(name) => "\"{name}\" would mean two things on the chart, so rename a version"
+    :alike_names(one, other) =>
+      "\"{one}\" and \"{other}\" would be marked as the same coat, so rename a version"
     :masks_itself(name) => "the rules go in a circle, so {name} would mask itself"
     :too_few_versions => "a gene needs at least two versions, as in \"black > white\""
     :out_of_letters => "there are more versions than letters to write them with"
@@ -78,12 +81,15 @@ pub fn parse(rules: Str) -> Gene {
   parsed
 }
 
-// A student can't tell a version called "black and tan" from patches of black and of tan.
+// A student can't tell a version called "black and tan" from patches of black and of tan, and
+// marking can't tell names that have the same key.
 fn check_coat_names(parsed: Gene) {
-  var taken = Set.of([Text(hidden_coat_text)])
+  var taken = Set.of([Text(hidden_coat_text)]), coats_by_key = Map<Text, Coat>()
   for coat, _ in parsed.pairs_by_coat() {
     for name in names_for(parsed, coat) {
       if not taken.add(hyphenated(name)) { fail Mistake.shared_name(name) }
+      named = coats_by_key.get_or_insert(coat_key(name), coat)
+      if named != coat { fail Mistake.alike_names(parsed.coat_text(named), name) }
     }
   }
 }
@@ -96,6 +102,18 @@ pub fn names_for(parsed: Gene, coat: Coat) -> Set<Text> {
   }
 
   names
+}
+
+// Names have the same key if they differ only in case, in accents on Latin and Greek letters, in
+// the dot of an i, or in hyphens around "and". Going by way of capitals makes ı an i.
+pub fn coat_key(name: Str) -> Text {
+  var key = "", drops_marks = false
+  for c in unicode.nfd(unicode.fold_full(unicode.upper(unicode.nfd(name)))).chars {
+    if not is_mark(c) { drops_marks = unicode.script(c) is :latin | :greek }
+    if not (is_mark(c) and drops_marks) { key.push_char(c) }
+  }
+
+  hyphenated(key)
 }
 
 // Reads [LETTER=]NAME[#RRGGBB].
@@ -121,8 +139,10 @@ fn parse_entry(written: Str) -> Entry {
 }
 
 fn is_name_char(c: Char) -> Bool {
-  unicode.is_letter(c) or unicode.category(c).label.starts_with("M") or c is '0'..='9' | ' ' | '-'
+  unicode.is_letter(c) or is_mark(c) or c is '0'..='9' | ' ' | '-'
 }
+
+fn is_mark(c: Char) -> Bool { unicode.category(c).label.starts_with("M") }
 
 // Adds the entry to what's known of its version, and returns that version's position.
 fn merge(edit entries: List<Entry>, take entry: Entry) -> Size {
