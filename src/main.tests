@@ -590,7 +590,9 @@ test "--proofs leaves out those that need a covered coat" with scenarios {
 
   with_tool(() => {
     expect run_command("--seed 1 --cover 'Dock, Ned'").exit_code == 0
-    expect run_command("--seed 1 --cover 'Dock Ned' --proofs") == printing(expected)
+    for names in ["Dock Ned", "Dock & Ned."] {
+      expect run_command("--seed 1 --cover '{names}' --proofs") == printing(expected)
+    }
   })
 }
 
@@ -743,4 +745,73 @@ test "coats that a student's answer can't tell apart are refused" with scenarios
       "--masks: \"kır\" and \"kir\" would be marked as the same coat, so rename a version",
     )
   })
+}
+
+test "a pair may be in words or have a slash, and & separates hares" with scenarios {
+  file = """
+    Name,1,Coats,2,Coats,3,Coats,4,Coats,5,Coats,6,Coats
+    In words,brown and cream,Elder,black,Queenie & Sorrel,no,Pip,Cream-and-Black.,"Bramble, Dock & Elder",yes,Ned&Pip,b/B,Elder Jack Queenie Sorrel
+    Slips,B/c,Elder,black and black,Queenie Sorrel,no,Pip,black,Bramble Dock Elder,yes,Ned & Pipp,black and cream,Elder Jack Queenie Sorrel
+    """
+
+  expected = """
+    In words: 12 of 12
+    Slips: 3 of 12
+      1. wrong: "B/c", not bc
+      2. wrong: "black and black", not black
+      4. wrong: "black", not Bc
+      5. no such hare: "Pipp"
+      6. wrong: "black and cream", not Bb
+    Question 1: 1 of 2 right, 1 proved
+    Question 2: 1 of 2 right, 1 proved
+    Question 3: 2 of 2 right, 2 proved
+    Question 4: 1 of 2 right, 1 proved
+    Question 5: 2 of 2 right, 1 proved
+    Question 6: 1 of 2 right, 1 proved
+    """
+
+  expect_marks("--seed 1", file, expected)
+}
+
+test "a pair may be in Turkish capitals, but the case of its letters matters" with scenarios {
+  file = """
+    Name,1,Coats,2,Coats,3,Coats,4,Coats,5,Coats,6,Coats
+    Capitals,GRİ AND BEYAZ,Elder,SİYAH,Queenie Sorrel,NO,Pip,S/b,Bramble Dock Elder,YES,Ned Pip,gri and SIYAH,Elder Jack Queenie Sorrel
+    Slips,GB,Elder,GRİ,Queenie Sorrel,no,Pip,Sb,Bramble Dock Elder,yes,Ned Pip,Sg,Elder Jack Queenie Sorrel
+    """
+
+  expected = """
+    Capitals: 12 of 12
+    Slips: 8 of 12
+      1. wrong: "GB", not gb
+      2. wrong: "GRİ", not siyah
+    Question 1: 1 of 2 right, 1 proved
+    Question 2: 1 of 2 right, 1 proved
+    Question 3: 2 of 2 right, 2 proved
+    Question 4: 2 of 2 right, 2 proved
+    Question 5: 2 of 2 right, 2 proved
+    Question 6: 2 of 2 right, 2 proved
+    """
+
+  expect_marks("--seed 1 {turkish}", file, expected)
+}
+
+test "a pair may be in Greek capitals, and needs both names" with scenarios {
+  file = """
+    Name,1,Coats,2,Coats,3,Coats
+    Capitals,ΛΕΥΚΟ and ΛΕΥΚΟ,Clover Finch,yes,Clover Finch,ΚΑΦΕ AND ΛΕΥΚΟ,Aster Clover Daisy
+    Slips,λευκό,Clover Finch,yes,Clover Finch,ΜΑΥΡΟ and ΚΑΦΕ,Aster Clover Daisy
+    """
+
+  expected = """
+    Capitals: 6 of 6
+    Slips: 2 of 6
+      1. wrong: "λευκό", not bb
+      3. wrong: "ΜΑΥΡΟ and ΚΑΦΕ", not ab
+    Question 1: 1 of 2 right, 1 proved
+    Question 2: 2 of 2 right, 2 proved
+    Question 3: 1 of 2 right, 1 proved
+    """
+
+  expect_marks("--seed 8 {greek} --questions 3", file, expected)
 }
