@@ -61,6 +61,14 @@ class Question:
             largest = [each for each in largest if not any(each < other for other in largest)]
         return sorted(found, key=lambda proof: (len(proof), [self.shown.index(name) for name in proof]))
 
+    def reworded(self, rng, answer):
+        """One of the ways to write an answer. A pair may have a slash, or be its versions' names."""
+        if not self.words.startswith("Which pair"):
+            return answer
+        letters = rng.sample(answer, 2)
+        names = [self.chart.coat_of[2 * letter] for letter in letters]
+        return rng.choice(["".join(letters), "/".join(letters), " and ".join(names), "-and-".join(names).upper()])
+
     def respond(self, rng, proofs):
         """Returns a student's two cells, with the points and the line that they should get."""
         kind = rng.randrange(12)
@@ -69,7 +77,7 @@ class Question:
         if kind == 1:
             return ["", self.key_hares], 0, "no answer"
         if kind == 2:
-            other = rng.choice([each for each in self.answers([]) if each != self.answer])
+            other = self.reworded(rng, rng.choice([each for each in self.answers([]) if each != self.answer]))
             return [other, "Nobody"], 0, f'wrong: "{other}", not {self.answer}'
         if kind == 3:
             return [self.answer, f"{self.key_hares} nObody 2 Eldr"], 1, 'no such hare: "nObody 2"'
@@ -77,7 +85,7 @@ class Question:
         named = rng.choice(proofs)[rng.random() < 0.3:]
         named += rng.choices(rng.choice([list(self.chart.sexes), sum(proofs, [])]), k=rng.randrange(7))
         rng.shuffle(named)
-        cells = [self.answer, rng.choice([" ", ",", " AND "]).join(named).swapcase()]
+        cells = [self.reworded(rng, self.answer), rng.choice([" ", ",", " AND ", "&", " & "]).join(named).swapcase()]
         coats = self.counted(named)
         if others := [each for each in self.answers(coats) if each != self.answer]:
             return cells, 1, f"not proved: it could also be {listed(others, 'or')}"
