@@ -79,11 +79,12 @@ None.
 - The row of headings needs the right number of cells, like any row. Only the first heading's words are
   read, and it has to be just "Name", in any case.
 - Hares and proofs are sorted by the key's order, in which Xanthe comes before Elder 2.
-- In a student's coat, "and" has a hyphen on both sides or on neither. A version called "black and tan"
-  isn't patches, so "tan and black" is wrong for it.
+- In a student's coat or pair, "and" has a hyphen on both sides or on neither, and can't be "&". A version
+  called "black and tan" isn't patches, so "tan and black" is wrong for it. Nor is it a pair, so as a
+  pair those words mean black with tan.
 - An accent is any mark that Unicode can separate from its letter, so ç is c and å is a. But ø and ł are
   letters of their own. ß is ss, as it is in capitals. In a hare's name, only case is ignored.
-- A number belongs to the name before it even after a comma or "and". With no name before it, it's no
-  such hare. So is "Aster 1".
+- A number belongs to the name before it even after a comma, "&" or "and". With no name before it, it's
+  no such hare. So is "Aster 1".
 - A control character in a student's name or words is printed as U+FFFD, so it can't alter the marks
   on the screen.

@@ -27,8 +27,8 @@ with that number, even one that you edited, the run changes nothing and names th
 
 That takes the puzzle that the other options make, and hides those hares' coats too, for a harder sheet
 or fewer proofs to mark. The family, the questions, their order and their answers stay the same. It
-needs `--seed`. Names may be in any case, and are separated by commas, spaces or "and". Repeats, hares
-that are already hidden and one full stop at the end are ignored.
+needs `--seed`. Names may be in any case, and are separated by commas, spaces, "&" or "and". Repeats,
+hares that are already hidden and one full stop at the end are ignored.
 
 The files keep their names, so it takes `--replace` to save a covered puzzle where the plain one is. The
 key's last line ends with the covered hares. Give the same `--cover` with `--proofs` and `--mark`.
@@ -69,11 +69,15 @@ counted. A *proof* is a set of shown coats that settles the question with none t
     Name,1,Coats,2,Coats
     Ada,cb,Elder,Black,"Queenie, Sorrel and Rosie"
 
-- A pair's letters may be in either order, and so may a coat's patches.
+- A coat's patches may be in either order, as in "white and black" or "black-and-white".
+- A pair is its letters, as in bc or b/c, or its versions' names written as patches are, as in "brown and
+  cream". Either may come first. BB is "black and black", and "black" alone is wrong. So are words that
+  could name two different pairs.
 - Case only matters in a pair's letters. In the name of a coat or a version, accents on Latin and Greek
   letters and the dot of an i don't matter either, so SİYAH is siyah and ΜΑΥΡΟ is μαύρο.
 - Y and N mean yes and no.
-- Hares, such as Aster 2, are separated by commas, spaces or "and". Repeats and hidden hares are ignored.
+- Hares, such as Aster 2, are separated by commas, spaces, "&" or "and". Repeats and hidden hares are
+  ignored.
 - One full stop at the end of an answer or a list of hares is ignored.
 
 It prints each student's score, and then how many were right and how many got both

@@ -1,7 +1,7 @@
 // Reads what a student wrote in a cell, or the teacher after --cover.
 import unicode
 import ./family { Family, HareId }
-import ./gene { Gene }
+import ./gene { Coat, Gene, Pair }
 import ./masks { coat_key }
 import ./question { Answer }
 
@@ -19,14 +19,28 @@ pub fn tidied(written: Str) -> Text {
 // `written` is already tidied.
 pub fn gives_answer(written: Str, coat_gene: Gene, answer: Answer) -> Bool {
   match answer {
-    :pair(pair) => {
-      letters = coat_gene.pair_text(pair)
-      written == letters or written.bytes == letters.bytes.reversed()
-    }
-    :coat(coat) => masks.names_for(coat_gene, coat).any(name => coat_key(name) == coat_key(written))
+    :pair(pair) => gives_letters(written, coat_gene, pair) or gives_names(written, coat_gene, pair)
+    :coat(coat) => is_key_of(coat_key(written), coat_gene, coat)
     :carries(true) => written.lower_ascii() is "yes" | "y"
     :carries(false) => written.lower_ascii() is "no" | "n"
   }
+}
+
+fn gives_letters(written: Str, coat_gene: Gene, pair: Pair) -> Bool {
+  (one, other) = (coat_gene.labels[pair.first].letter, coat_gene.labels[pair.second].letter)
+  ["{one}{other}", "{other}{one}", "{one}/{other}", "{other}/{one}"].any(form => form == written)
+}
+
+// The names are written as patches are, whatever coat the pair gives. If some have "and" in them,
+// the same words may fit another pair too.
+fn gives_names(written: Str, coat_gene: Gene, pair: Pair) -> Bool {
+  key = coat_key(written)
+  is_key_of(key, coat_gene, :patched(pair))
+    and coat_gene.pairs().count(each => is_key_of(key, coat_gene, :patched(each))) == 1
+}
+
+fn is_key_of(key: Str, coat_gene: Gene, coat: Coat) -> Bool {
+  masks.names_for(coat_gene, coat).any(name => coat_key(name) == key)
 }
 
 pub fn Register.new(hares: Family) -> Register {
@@ -40,7 +54,7 @@ pub fn Register.hares_in(self, written: Str) -> List<HareId> {
 
 fn names_in(written: Str) -> List<Text> {
   var names = List<Text>()
-  for word in tidied(written).replace(",", " ").words() {
+  for word in tidied(written).replace(",", " ").replace("&", " ").words() {
     if word.equals_no_case_ascii("and") { continue }
     if word.bytes.all(byte => byte.is_digit()) and not names.is_empty() {
       names[names.size - 1] += " {word}"
