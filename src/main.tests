@@ -815,3 +815,12 @@ test "a pair may be in Greek capitals, and needs both names" with scenarios {
 
   expect_marks("--seed 8 {greek} --questions 3", file, expected)
 }
+
+test "a name that would read as a choice of coats is refused" with scenarios {
+  with_tool(() => {
+    expect run_command("--seed 1 --masks 'black or tan#553311 > black > tan'") == refused(
+      2,
+      "--masks: \"black or tan\" would read as a choice of coats. Write it without \"or\", or with hyphens, as in black-or-tan",
+    )
+  })
+}
