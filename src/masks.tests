@@ -63,6 +63,14 @@ fn is_accepted(names: [Text]) -> Bool {
   true
 }
 
+test "a name is refused for or just if that's a word of its own" {
+  expect not is_accepted([
+    each("black or tan", "Black  OR\tTan", "or", "or tan", "tan or"),
+    "white",
+  ])
+  expect is_accepted([each("black-or-tan", "or-tan", "orange", "color", "ór"), "white"])
+}
+
 // A student may name the colors of a patched coat in either order.
 test "whether names clash doesn't depend on the order that they're listed in" {
   (one, other, third) = (each(tricky_names), each(tricky_names), each(tricky_names))
