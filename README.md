@@ -107,7 +107,9 @@ the other, it has patches of both. `B=` chooses a version's letter, and `#c8d0ff
 which common color names don't need. `--help` lists the options and their defaults.
 
 Rules are refused if two coats' names differ only in case, in accents on Latin and Greek letters or in
-the dot of an i, as kır and kir do, since `--mark` couldn't tell them apart.
+the dot of an i, as kır and kir do, since `--mark` couldn't tell them apart. So is a name that has "or" as
+a word of its own, such as "black or tan", which would read as a choice of coats. "black-or-tan" and
+"orange" are allowed.
 
 The exit code is 1 if no family had enough questions to ask, 2 for a mistake in the options or the
 spreadsheet, or a `--cover` that hides too much, and 3 if a page couldn't be saved, another is in the

@@ -6,6 +6,7 @@ import ./gene { Coat, Gene, Label, Pair, hidden_coat_text, hyphenated }
 pub type Mistake =
   | no_name
   | bad_name(Text)
+  | name_with_or(Text)
   | bad_letter(Text)
   | bad_color(Text)
   | unknown_color(Text)
@@ -23,6 +24,7 @@ pub fn Mistake.message(self) -> Text {
   match self {
     :no_name => "a version's name is missing"
     :bad_name(name) => "\"{name}\" isn't a name. Use letters, digits, spaces and hyphens"
+    :name_with_or(name) => "\"{name}\" would read as a choice of coats. Write it without \"or\", or with hyphens, as in black-or-tan"
     :bad_letter(name) => "the letter for {name} has to be one of A to Z or a to z"
     :bad_color(name) => "the color for {name} has to be six hexadecimal digits, as in #c8d0ff"
     :unknown_color(name) => "what color is {name}? Write it as in {name}#c8d0ff, or use one of {colors.names().join(", ")}"
@@ -123,6 +125,7 @@ fn parse_entry(written: Str) -> Entry {
   name = unicode.nfc(unicode.lower(unicode.trim(after else before))).words().list().join(" ")
   if name.is_empty() { fail Mistake.no_name }
   if not name.char_list().all(is_name_char) { fail Mistake.bad_name(name) }
+  if name.words().has("or") { fail Mistake.name_with_or(name) }
 
   var entry = Entry { name, letter: none, color: none }
   if after is not none {
