@@ -18,8 +18,8 @@ None.
 7. The same seed and options make the same sheet and key. They give the same family, questions and
    answers as they did in earlier releases.
 8. The family is a tree, in which relatives never mate. Each mother is a doe and each father a buck.
-9. The sheet's sentences and legend give the teacher's masking rules, and no two coats share a name.
-   No two versions have letters that look the same.
+9. The pages' sentences and legends, as they're drawn, give the teacher's masking rules and no others.
+   No two coats share a name, and no two versions have letters that look the same.
 10. No saved page is lost or changed unless both `--seed` and `--replace` are given, and a sheet is
     never left beside a page of another puzzle's key.
 11. Everything on a page can be read. Nothing is off the page, no text overlaps other text, and no
@@ -34,6 +34,8 @@ None.
 16. `--cover` hides the named hares' coats and no others. The family, the questions, their order and
     their answers stay the same. Without it, every page, proof and mark is as it was before.
 17. The options on the key's last line make the very same pages again.
+18. For rules that are accepted and have no right-to-left name, every page and proof is as it was in the
+    last release.
 
 ## Other rules
 - A question asks for a hare's pair, for its hidden coat, or whether it has a copy of one version.
@@ -58,6 +60,8 @@ None.
 - A capital I and a small l look the same on the page, so a gene never has both, and choosing both is
   refused. So a gene has at most 51 versions.
 - A version's name is made of letters, digits, spaces and hyphens, and its case is ignored.
+- A name that has any right-to-left letter runs from right to left as a whole, so "dark חום" starts at
+  the right with "dark". If it wraps, its first words are on the first row.
 - A version such as "black and tan" is written "black-and-tan" in the masking sentences, so that it
   doesn't read as two.
 - Rules are refused if two coats would have the same name, as in "black, tan, black and tan#553311",
@@ -87,4 +91,5 @@ None.
 - A number belongs to the name before it even after a comma, "&" or "and". With no name before it, it's
   no such hare. So is "Aster 1".
 - A control character in a student's name or words is printed as U+FFFD, so it can't alter the marks
-  on the screen.
+  on the screen. But the two that a page puts around a name, U+2067 and U+2069, are dropped from an answer
+  or a list of hares, and from `--masks` and `--cover`.

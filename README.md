@@ -111,6 +111,11 @@ the dot of an i, as kır and kir do, since `--mark` couldn't tell them apart. So
 a word of its own, such as "black or tan", which would read as a choice of coats. "black-or-tan" and
 "orange" are allowed.
 
+A name may be written from right to left, as in Hebrew or Arabic. The pages put two invisible marks
+around it, which keep it in its place in the English sentence. If you copy them from the key, `--masks`
+and `--mark` ignore them. Pages with such names that an earlier release saved have no marks, so make them
+again with `--replace`, even before `--proofs` or `--mark`.
+
 The exit code is 1 if no family had enough questions to ask, 2 for a mistake in the options or the
 spreadsheet, or a `--cover` that hides too much, and 3 if a page couldn't be saved, another is in the
 way, or the sheet isn't this puzzle's.
@@ -201,3 +206,7 @@ class by that other method. Some of its students copy the key's own words.
 test/readable.py measures those pages, and those of very large puzzles and very long names, with
 Helvetica's real widths. Everything has to be on the page, no text may overlap other text, and no
 picture or line may cover text. It knows only the letters A to Z, with or without accents.
+
+test/right_to_left.py opens 25 puzzles with right-to-left names in Chromium, and checks the order in
+which each row's letters are drawn. It also copies the key's answers and last line from there, and tries
+them. It's skipped if Chromium isn't installed, and no other browser is tested.

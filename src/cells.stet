@@ -1,5 +1,6 @@
 // Reads what a student wrote in a cell, or the teacher after --cover.
 import unicode
+import ./direction
 import ./family { Family, HareId }
 import ./gene { Coat, Gene, Pair }
 import ./masks { coat_key }
@@ -11,9 +12,10 @@ pub data NoSuchHare { name: Text }
 // Each hare's id, by its name's `unicode.name_key`.
 pub type Register { ids: Map<Text, HareId> }
 
-// Returns the words with single spaces, and without the full stop that the key puts after them.
+// Returns the words with single spaces, and without what copying the key adds: the invisible marks
+// around a name, and a full stop.
 pub fn tidied(written: Str) -> Text {
-  unicode.words(unicode.trim(written).trim_suffix(".")).join(" ")
+  unicode.words(unicode.trim(direction.without_marks(written)).trim_suffix(".")).join(" ")
 }
 
 // `written` is already tidied.

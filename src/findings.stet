@@ -9,7 +9,8 @@ import ./question { Question }
 import ./solver
 import ./wording { listed, pairs_text }
 
-pub fn svg(shown: Chart, questions: [Question], seed: Int) -> Text {
+pub fn svg(chart: Chart, questions: [Question], seed: Int) -> Text {
+  shown = chart.for_a_page()
   options = solver.possible_pairs(shown)
   widest = max(pedigree.least_width(shown), legend.least_width(shown.gene))
   var sheet = Page("Puzzle {seed}: all that the coats imply", widest)

@@ -24,7 +24,7 @@ type Section = List<Block>
 
 // Returns each page's SVG. `options` is the command line that makes this puzzle again.
 pub fn pages(made: Puzzle, seed: Int, options: Str) -> List<Text> {
-  shown = made.chart
+  shown = made.chart.for_a_page()
   columns = layout.columns(shown.family)
   var pictures = List<Picture>()
   for at, solution in made.solutions { pictures.push(excerpt.draw(shown, columns, solution, at)) }

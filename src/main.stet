@@ -2,7 +2,6 @@
 import cli
 import io
 import system
-import unicode
 import ./breeding { Generations, Percent }
 import ./cells { Register }
 import ./family { HareId }
@@ -160,11 +159,10 @@ fn Options.hares_to_cover(self, plain: Puzzle) -> List<HareId> {
   plain.chart.shown_among(Register(plain.chart.family).hares_in(written))
 }
 
-// Rules that were accepted have no quote in them. They may have spaces that a page can't show, or
-// start with a hyphen, which is only taken after an equals sign.
+// Rules that were accepted have no quote in them. They may start with a hyphen, which is only taken
+// after an equals sign.
 fn Options.text(self, seed: Seed, covered: [Text]) -> Text {
-  spaced = @masks.replace(">", " > ").replace(",", ", ")  // This lets a long line wrap.
-  rules = unicode.words(spaced).join(" ")
+  rules = masks.for_a_page(@masks)
   ending: Text = if covered.is_empty() { "" } else { " --cover='{covered.join(", ")}'" }
   "--seed {seed} --masks='{rules}' --generations {@generations} --questions {@questions} --hide {@hide}{ending}"
 }

@@ -287,6 +287,11 @@ test "the key's options repeat the puzzle, whatever the rules start with" with s
   expect_repeat("{start}dusk#222222>white")
 }
 
+test "the key's options repeat the puzzle, with the marks around a right-to-left name"
+    with scenarios {
+  expect_repeat(each("שחור#111111>לבן#ffffff", " K = أسود  2 #111111 , white"))
+}
+
 fn printing(lines: Str) -> CommandResult { CommandResult { stdout: "{lines}\n" } }
 
 test "--proofs prints each question, its answer and every proof" with scenarios {
@@ -822,5 +827,16 @@ test "a name that would read as a choice of coats is refused" with scenarios {
       2,
       "--masks: \"black or tan\" would read as a choice of coats. Write it without \"or\", or with hyphens, as in black-or-tan",
     )
+  })
+}
+
+test "the marks around a copied name are neither judged nor quoted back" with scenarios {
+  options = "--seed 1 --masks 'שחור#111111 > חום#884422 > לבן#ffffff'"
+  with_tool(() => {
+    rows = ["שחור", "לבן"].map(name => "Al,,,\u{2067}{name}\u{2069}.,Queenie Sorrel,,,,,,,,")
+    write_file("class.csv", "Name{",".repeat(12)}\n{rows.join("\n")}")
+    printed = run_command("{options} --mark class.csv").stdout
+    expect printed.starts_with("Al: 2 of 12\n")
+      and printed.contains("2. wrong: \"לבן\", not שחור\n")
   })
 }

@@ -1,6 +1,7 @@
 // Reads the teacher's masking rules, such as "black > brown > cream, white > cream", into a Gene.
 import unicode
 import ./colors
+import ./direction
 import ./gene { Coat, Gene, Label, Pair, hidden_coat_text, hyphenated }
 
 pub type Mistake =
@@ -52,7 +53,7 @@ const most_versions = 2 * alphabet.size - 1
 // Commas separate chains. In a chain, each version masks those after it.
 pub fn parse(rules: Str) -> Gene {
   var entries = List<Entry>(), stated = Set<(Size, Size)>()
-  for chain in rules.split(',') {
+  for chain in direction.without_marks(rules).split(',') {
     var previous: Size? = none
     for written in chain.split('>') {
       position = merge(edit entries, parse_entry(written))
@@ -81,6 +82,19 @@ pub fn parse(rules: Str) -> Gene {
   parsed = Gene { labels, masking }
   check_coat_names(parsed)
   parsed
+}
+
+// Returns rules that were accepted, as the key prints them. They may have spaces that a page can't
+// show, and need some around each sign to let a long line wrap.
+pub fn for_a_page(rules: Str) -> Text {
+  spaced = direction.without_marks(rules).replace(">", " > ").replace(",", ", ")
+  chains = unicode.words(spaced).join(" ")
+  chains.split(',').map(chain => chain.split('>').map(with_name_isolated).join(">")).join(",")
+}
+
+fn with_name_isolated(entry: Str) -> Text {
+  (_, name, _) = entry_parts(entry)
+  entry.replace(name, direction.isolated(name))
 }
 
 // A student can't tell a version called "black and tan" from patches of black and of tan, and
@@ -118,18 +132,23 @@ pub fn coat_key(name: Str) -> Text {
   hyphenated(key)
 }
 
-// Reads [LETTER=]NAME[#RRGGBB].
-fn parse_entry(written: Str) -> Entry {
+// Splits [LETTER=]NAME[#RRGGBB] into its letter, its name and its digits.
+fn entry_parts(written: Str) -> (Str?, Str, Str?) {
   (head, digits) = written.cut('#')
   (before, after) = head.cut('=')
-  name = unicode.nfc(unicode.lower(unicode.trim(after else before))).words().list().join(" ")
+  letter: Str? = if after is none { none } else { before.trim() }
+  (letter, unicode.trim(after else before), digits)
+}
+
+fn parse_entry(written: Str) -> Entry {
+  (chosen, written_name, digits) = entry_parts(written)
+  name = unicode.nfc(unicode.lower(written_name)).words().list().join(" ")
   if name.is_empty() { fail Mistake.no_name }
   if not name.char_list().all(is_name_char) { fail Mistake.bad_name(name) }
   if name.words().has("or") { fail Mistake.name_with_or(name) }
 
   var entry = Entry { name, letter: none, color: none }
-  if after is not none {
-    letter = before.trim()
+  if chosen is some(letter) {
     if letter.size != 1 or not letter[0].is_letter() { fail Mistake.bad_letter(entry.name) }
     entry.letter = Char(letter[0])
   }

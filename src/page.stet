@@ -2,6 +2,7 @@
 import markup
 import unicode
 import unicode/wrapping
+import ./direction
 
 pub const ink = "#33302b"
 pub const faint = "#6d675d"
@@ -97,8 +98,9 @@ pub fn Font.line_height(self) -> Int { @size * 4 / 3 }
 
 // Returns the wrapped text, and its height.
 pub fn Font.paragraph(self, words: Str, width: Int) -> (Html, Int) {
+  wrapped = wrapping.at_spaces(words, F64(width), part => F64(@width_of(part)))
   var rows = List<Html>()
-  for at, row in wrapping.at_spaces(words, F64(width), part => F64(@width_of(part))) {
+  for at, row in direction.isolated_in_each(wrapped) {
     rows.push(@text(0, @size + at * @line_height(), row))
   }
 

@@ -1,6 +1,7 @@
 // Puts the rules and the questions into English.
 import unicode
 import ./chart { Chart }
+import ./direction { opening_mark }
 import ./gene { Gene, Pair, Version, hyphenated }
 import ./question { Question }
 
@@ -51,6 +52,7 @@ fn version_text(coat_gene: Gene, version: Version) -> Text {
 }
 
 pub fn capitalized(words: Str) -> Text {
+  if words.strip_prefix(opening_mark) is some(name) { return opening_mark + capitalized(name) }
   first = unicode.first_graphemes(words, 1)
   unicode.upper(first) + words[first.size..]
 }

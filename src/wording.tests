@@ -42,3 +42,5 @@ test "the sentences give the teacher's rules, whatever the names" {
   expect rules_read_from(gene_text(parsed))
     == Set.of([(names[0], names[1]), (names[0], names[2]), (names[1], names[2])])
 }
+
+expect capitalized(direction.isolated("dark חום")) == direction.isolated("Dark חום")

@@ -1,0 +1,37 @@
+// Keeps a name that's written from right to left in its own place in an English sentence.
+//
+// Left alone, a browser draws it in one run with any digits, punctuation and other such names
+// beside it, so that they change places. Two invisible marks around the name prevent that.
+import unicode
+
+pub const opening_mark = "\u{2067}"  // RIGHT-TO-LEFT ISOLATE
+const closing_mark = "\u{2069}"      // POP DIRECTIONAL ISOLATE
+
+// Returns the name as a page has it. One with no right-to-left letter is unchanged.
+pub fn isolated(name: Str) -> Text {
+  if name.char_list().any(is_right_to_left) { "{opening_mark}{name}{closing_mark}" } else { name }
+}
+
+// Words that are copied from a page bring the marks with them.
+pub fn without_marks(words: Str) -> Text {
+  words.replace(opening_mark, "").replace(closing_mark, "")
+}
+
+// Each row is drawn alone, so a name that wraps needs both marks in each of its rows.
+pub fn isolated_in_each(rows: [Text]) -> List<Text> {
+  var whole_rows = List<Text>(), is_in_name = false
+  for row in rows {
+    opened: Text = if is_in_name { opening_mark + row } else { row }
+    is_in_name = opened.count(opening_mark) > opened.count(closing_mark)
+    whole_rows.push(if is_in_name { opened + closing_mark } else { opened })
+  }
+
+  whole_rows
+}
+
+// Unicode keeps these ranges for right-to-left scripts. Hebrew and Arabic are in the first three.
+fn is_right_to_left(c: Char) -> Bool {
+  unicode.is_letter(c)
+    and Int(c) is 0x590..=0x8ff | 0xfb1d..=0xfdff | 0xfe70..=0xfeff | 0x10800..=0x10fff
+      | 0x1e800..=0x1efff
+}
