@@ -1,7 +1,10 @@
 # Notes
 
 ## Open questions about the spec
-None.
+- **Is the stroke of ø or ł an accent?** It's taken to be part of the letter, so "rod" is wrong for rød,
+  and a gene may have both. An accent is any mark that Unicode can separate, as in é, ç and å.
+- **Should a name with "masks" as a word be refused, like one with "or"?** It's accepted, since no such
+  limit was given. But "black masks tan#553311 > white" reads "Black masks tan masks white."
 
 ## Rules that must always hold
 1. Every young hare gets exactly one copy of the gene from each parent, and every coat on the chart
@@ -32,10 +35,9 @@ None.
     the question with none to spare. The asked hare's own coat is never listed or counted.
 15. Neither `--proofs` nor `--mark` creates, changes or removes anything, even with `--replace`.
 16. `--cover` hides the named hares' coats and no others. The family, the questions, their order and
-    their answers stay the same. Without it, every page, proof and mark is as it was before.
+    their answers stay the same.
 17. The options on the key's last line make the very same pages again.
-18. For rules that are accepted and have no right-to-left name, every page and proof is as it was in the
-    last release.
+18. For rules that are accepted and have no right-to-left name, every page and proof is as it was before.
 
 ## Other rules
 - A question asks for a hare's pair, for its hidden coat, or whether it has a copy of one version.
@@ -86,8 +88,7 @@ None.
 - In a student's coat or pair, "and" has a hyphen on both sides or on neither, and can't be "&". A version
   called "black and tan" isn't patches, so "tan and black" is wrong for it. Nor is it a pair, so as a
   pair those words mean black with tan.
-- An accent is any mark that Unicode can separate from its letter, so ç is c and å is a. But ø and ł are
-  letters of their own. ß is ss, as it is in capitals. In a hare's name, only case is ignored.
+- In the name of a coat or a version, ß is ss, as it is in capitals. In a hare's, only case is ignored.
 - A number belongs to the name before it even after a comma, "&" or "and". With no name before it, it's
   no such hare. So is "Aster 1".
 - A control character in a student's name or words is printed as U+FFFD, so it can't alter the marks
