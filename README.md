@@ -80,9 +80,9 @@ counted. A *proof* is a set of shown coats that settles the question with none t
   ignored.
 - One full stop at the end of an answer or a list of hares is ignored.
 
-It prints each student's score, and then how many were right and how many got both
-points on each question. A question is worth two points, unless a line below applies. Then the first
-such line is printed.
+It prints each student's score, and then how many were right and how many got both points on each
+question. A question is worth two points, unless a line below applies. Then the first such line is
+printed.
 
 | Line | When | Points |
 |-|-|-|
