@@ -109,12 +109,15 @@ which common color names don't need. `--help` lists the options and their defaul
 Rules are refused if two coats' names differ only in case, in accents on Latin and Greek letters or in
 the dot of an i, as kır and kir do, since `--mark` couldn't tell them apart. So is a name that has "or" as
 a word of its own, such as "black or tan", which would read as a choice of coats. "black-or-tan" and
-"orange" are allowed.
+"orange" are allowed. A name may have "masks" as a word, though it reads badly. An accent is any mark
+that Unicode can separate, as in é, ç and å. The stroke of ø or ł is part of the letter, so "rod" is
+wrong for rød, and a gene may have both.
 
 A name may be written from right to left, as in Hebrew or Arabic. The pages put two invisible marks
 around it, which keep it in its place in the English sentence. If you copy them from the key, `--masks`
 and `--mark` ignore them. Pages with such names that an earlier release saved have no marks, so make them
-again with `--replace`, even before `--proofs` or `--mark`.
+again with `--replace`, even before `--proofs` or `--mark`. It also takes `--replace` to make a long key
+again where an earlier release saved it as one page.
 
 The exit code is 1 if no family had enough questions to ask, 2 for a mistake in the options or the
 spreadsheet, or a `--cover` that hides too much, and 3 if a page couldn't be saved, another is in the
@@ -124,6 +127,22 @@ A usual puzzle takes a moment. `--generations` can be at most 100, which takes a
 45 with 200 questions. A gene with 51 versions takes 10 to 40 seconds, and finding that there aren't
 enough questions can take ten times as long as making a puzzle. `--cover` adds little, except with
 about 50 versions, when an answer that needs new reasoning can take a few seconds.
+
+## Limits
+
+- An option that's given twice keeps only its last value, so `--cover Dock --cover Ned` covers just Ned.
+- A spreadsheet needs commas between its cells, not semicolons. A second row of headings is marked as
+  a student.
+- With no sheet in the folder, `--mark` can't notice a forgotten option, and marks against another puzzle.
+- The key may cite a coat that isn't needed. `--proofs` never does.
+- The key's last line may wrap, and must be joined into one line before it's pasted.
+- A `--replace` that fails may leave no pages, since the old ones are removed first. Once the cause is
+  mended, the same command finishes the job.
+- `--out` and the spreadsheet can't be links that lead out of their folders. Give the real path instead.
+- A page that's too big for the paper is saved without a warning.
+- Many versions and many generations together are slow: 25 versions with 20 generations take about a
+  minute.
+- A Georgian name gets a wrong capital at the start of a sentence.
 
 ## What's proved
 
