@@ -62,12 +62,18 @@ test "with no seed, each run makes a fresh puzzle" with scenarios {
 
 test "each failure has a message and an exit code" with scenarios {
   with_tool(() => {
-    expect run_command("--masks black>white>black")
-      == refused(2, "--masks: the rules go in a circle, so black would mask itself")
-    expect run_command("--generations 2 --hide 100") == refused(
-      1,
-      "the families that were bred had at most 0 questions to ask, not 6. Try fewer --questions, more --generations or another --hide",
-    )
+    for seed in ["", "--seed 1"] {
+      for rules in ["black>white>black", "black > white > red, red > black"] {
+        expect run_command("{seed} --masks '{rules}'")
+          == refused(2, "--masks: the rules go in a circle, so black would mask itself")
+      }
+
+      expect run_command("{seed} --generations 2 --hide 100") == refused(
+        1,
+        "the families that were bred had at most 0 questions to ask, not 6. Try fewer --questions, more --generations or another --hide",
+      )
+    }
+
     expect run_command("{small} --out taken").exit_code == 3
     for option in ["--generations 1", "--questions 0", "--hide 101", "--seed -1"] {
       expect run_command(option).exit_code == 2
@@ -663,7 +669,7 @@ test "a wrong name or a coat that's needed is refused, and no file changes" with
     ("Dock, Nedd", "no such hare: \"Nedd\""),
     ("Elder, dOCK 2, Nedd", "no such hare: \"dOCK 2\""),
     (
-      "Dock, Conker",
+      each("Dock, Conker", "Conker, Dock"),
       "the coats that are left don't settle question 4, about Aster. Cover fewer hares. Without --cover, --proofs lists the relatives that settle it",
     ),
   )
@@ -839,4 +845,101 @@ test "the marks around a copied name are neither judged nor quoted back" with sc
     expect printed.starts_with("Al: 2 of 12\n")
       and printed.contains("2. wrong: \"לבן\", not שחור\n")
   })
+}
+
+test "a page that's left from a longer key is in the way, even with no other" with scenarios {
+  with_tool(() => {
+    write_file("week2/hares-2-key-2.svg", "<svg/>")
+    expect run_command("--seed 2 --out week2") == refused(
+      3,
+      "hares-2-key-2.svg is already there, and isn't a page of this puzzle, so nothing was saved. Use another --seed or --out, or add --replace to replace the old puzzle",
+    )
+  })
+}
+
+test "--proofs uses the teacher's own names and letters" with scenarios {
+  options = "--seed 7 --masks 'M=moonlit#c8d0ff > m=dusk#554477' --generations 3 --questions 3"
+  expected = """
+    1. Does Fern have a copy of dusk (m)? yes
+      Gilly
+    2. Which pair of versions does Bryony have? Mm
+      Clover
+      Dock
+    3. What is Elsie's hidden coat? moonlit
+      Ivo and Kit
+    """
+
+  with_tool(() => {
+    expect run_command("{options} --proofs") == printing(expected)
+  })
+}
+
+test "--mark goes by the new key once a cited coat is covered" with scenarios {
+  file = """
+    Name,1,Coats,2,Coats,3,Coats,4,Coats,5,Coats,6,Coats
+    New key,bc,Elder,black,Queenie Sorrel,no,Pip,Bc,"Bramble, Dock and Elder",yes,Ned Pip,Bb,Elder Jack Queenie Sorrel
+    Old key,bc,Elder,black,Queenie Sorrel,no,Pip,Bc,"Bramble, Conker and Elder",yes,Ned Pip,Bb,Elder Jack Queenie Sorrel
+    Too many,bc,Elder,black,Queenie Sorrel,no,Pip,Bc,Bramble Dock Elder Jack Larch Pip,yes,Ned Pip,Bb,Elder Jack Queenie Sorrel
+    """
+
+  expected = """
+    New key: 12 of 12
+    Old key: 11 of 12
+      4. not proved: it could also be bc or cc
+    Too many: 11 of 12
+      4. padded
+    Question 1: 3 of 3 right, 3 proved
+    Question 2: 3 of 3 right, 3 proved
+    Question 3: 3 of 3 right, 3 proved
+    Question 4: 3 of 3 right, 1 proved
+    Question 5: 3 of 3 right, 3 proved
+    Question 6: 3 of 3 right, 3 proved
+    """
+
+  expect_marks("--seed 1 --cover Conker", file, expected)
+}
+
+test "right-to-left names may be copied from the key as a coat or a pair" with scenarios {
+  file = """
+    Name,1,Coats,2,Coats,3,Coats,4,Coats,5,Coats,6,Coats
+    Copies the key,ab.,Elder and Larch.,\u{2067}שחור\u{2069}.,Queenie and Sorrel.,No.,Pip,\u{2067}לבן\u{2069} and \u{2067}שחור\u{2069},Bramble Dock Elder,Yes.,Ned Pip,Aa.,Elder Jack Queenie Sorrel
+    Slips,ab,Elder,\u{2067}לבן\u{2069}.,Queenie Sorrel,no,Pip,Ab,Bramble Dock Elder,yes,Ned Pip,Aa,Elder Jack Queenie Sorrel
+    """
+
+  expected = """
+    Copies the key: 12 of 12
+    Slips: 10 of 12
+      2. wrong: "לבן", not שחור
+    Question 1: 2 of 2 right, 2 proved
+    Question 2: 1 of 2 right, 1 proved
+    Question 3: 2 of 2 right, 2 proved
+    Question 4: 2 of 2 right, 2 proved
+    Question 5: 2 of 2 right, 2 proved
+    Question 6: 2 of 2 right, 2 proved
+    """
+
+  expect_marks("--seed 1 --masks 'שחור#111111 > חום#884422 > לבן#ffffff'", file, expected)
+}
+
+test "the ring of å is an accent, but the stroke of ø is part of the letter" with scenarios {
+  file = """
+    Name,1,Coats,2,Coats,3,Coats,4,Coats,5,Coats,6,Coats
+    Danish keys,blå and hvid,Elder,RØD,Queenie Sorrel,no,Pip,R/h,Bramble Dock Elder,yes,Ned Pip,RØD AND BLÅ,Elder Jack Queenie Sorrel
+    English keys,bla and hvid,Elder,rod,Queenie Sorrel,no,Pip,Rh,Bramble Dock Elder,yes,Ned Pip,rod and bla,Elder Jack Queenie Sorrel
+    """
+
+  expected = """
+    Danish keys: 12 of 12
+    English keys: 8 of 12
+      2. wrong: "rod", not rød
+      6. wrong: "rod and bla", not Rb
+    Question 1: 2 of 2 right, 2 proved
+    Question 2: 1 of 2 right, 1 proved
+    Question 3: 2 of 2 right, 2 proved
+    Question 4: 2 of 2 right, 2 proved
+    Question 5: 2 of 2 right, 2 proved
+    Question 6: 1 of 2 right, 1 proved
+    """
+
+  expect_marks("--seed 1 --masks 'rød#aa2222 > blå#2244aa > hvid#ffffff'", file, expected)
 }
