@@ -2,8 +2,8 @@
 import unicode
 import ./direction
 import ./family { Family, HareId }
-import ./gene { Coat, Gene, Pair }
-import ./masks { coat_key }
+import ./gene { Gene, Pair }
+import ./naming { is_key_of, spelling_key }
 import ./question { Answer }
 
 // The name is as the student wrote it.
@@ -22,7 +22,7 @@ pub fn tidied(written: Str) -> Text {
 pub fn gives_answer(written: Str, coat_gene: Gene, answer: Answer) -> Bool {
   match answer {
     :pair(pair) => gives_letters(written, coat_gene, pair) or gives_names(written, coat_gene, pair)
-    :coat(coat) => is_key_of(coat_key(written), coat_gene, coat)
+    :coat(coat) => is_key_of(spelling_key(written), coat_gene, coat)
     :carries(true) => written.lower_ascii() is "yes" | "y"
     :carries(false) => written.lower_ascii() is "no" | "n"
   }
@@ -36,13 +36,9 @@ fn gives_letters(written: Str, coat_gene: Gene, pair: Pair) -> Bool {
 // The names are written as patches are, whatever coat the pair gives. If some have "and" in them,
 // the same words may fit another pair too.
 fn gives_names(written: Str, coat_gene: Gene, pair: Pair) -> Bool {
-  key = coat_key(written)
+  key = spelling_key(written)
   is_key_of(key, coat_gene, :patched(pair))
     and coat_gene.pairs().count(each => is_key_of(key, coat_gene, :patched(each))) == 1
-}
-
-fn is_key_of(key: Str, coat_gene: Gene, coat: Coat) -> Bool {
-  masks.names_for(coat_gene, coat).any(name => coat_key(name) == key)
 }
 
 pub fn Register.new(hares: Family) -> Register {

@@ -1,8 +1,8 @@
 import ./gene { Pair }
-import ./narration
 import ./question { Ask }
 import ./samples { family_of, spellings, tricky_names }
 import ./wording
+import ./masks
 
 fn accepted(rules: Str, answer: Answer, tried: [Str]) -> List<Str> {
   tried.filter(written => gives_answer(written, masks.parse(rules), answer))
@@ -84,7 +84,7 @@ test "a coat is right in any case, whichever letter it starts with" {
     for written in [
       "{letter}x",
       unicode.upper(name),
-      wording.capitalized(name),
+      tidied(naming.capitalized_coat_text(parsed, :plain(0))),
       unicode.nfd(name),
     ] {
       expect gives_answer(written, parsed, :coat(:plain(0)))
@@ -98,7 +98,7 @@ test "the key's words are right for their own answer, and for no other" {
   ask = each(Ask.pair, Ask.coat)
   answers = parsed.pairs().map(pair => ask.answer_for(parsed, pair))
   for answer in answers {
-    written = narration.answer_text(parsed, answer)
+    written = wording.answer_for_key(parsed, answer)
     expect answers.filter(other => gives_answer(written, parsed, other)) == [answer]
   }
 }

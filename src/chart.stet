@@ -1,8 +1,7 @@
 // What a student sees, and what it means for a family history to be consistent with it. A history
 // is a list that has each hare's pair.
-import ./direction
 import ./family { Family, HareId }
-import ./gene { Coat, Gene, Label, Pair, gives_coat, has_one_from_each }
+import ./gene { Coat, Gene, Pair, gives_coat, has_one_from_each }
 
 // A hidden coat is none. A chart doesn't hold the history that was bred, so nothing that's worked
 // out or drawn from a chart can depend on it.
@@ -25,12 +24,6 @@ pub fn Chart.hiding(self, hares: [HareId]) -> Chart {
   }
 
   Chart { ..self, coats: @family.ids().map(id => if hares.has(id) { none } else { @coats[id] }) }
-}
-
-// Every page starts with this, so that each version's name keeps its place in any sentence.
-pub fn Chart.for_a_page(self) -> Chart {
-  labels = @gene.labels.map(label => Label { ..label, name: direction.isolated(label.name) })
-  Chart { ..self, gene: Gene { ..@gene, labels } }
 }
 
 // This lets tests try out `fits`, on which the other claims rest.

@@ -4,12 +4,12 @@
 // beside it, so that they change places. Two invisible marks around the name prevent that.
 import unicode
 
-pub const opening_mark = "\u{2067}"  // RIGHT-TO-LEFT ISOLATE
-const closing_mark = "\u{2069}"      // POP DIRECTIONAL ISOLATE
+const opening_mark = "\u{2067}"  // RIGHT-TO-LEFT ISOLATE
+const closing_mark = "\u{2069}"  // POP DIRECTIONAL ISOLATE
 
 // Returns the name as a page has it. One with no right-to-left letter is unchanged.
 pub fn isolated(name: Str) -> Text {
-  if name.char_list().any(is_right_to_left) { "{opening_mark}{name}{closing_mark}" } else { name }
+  if name.chars.any(is_right_to_left) { "{opening_mark}{name}{closing_mark}" } else { name }
 }
 
 // Words that are copied from a page bring the marks with them.
@@ -31,7 +31,7 @@ pub fn isolated_in_each(rows: [Text]) -> List<Text> {
 
 // Unicode keeps these ranges for right-to-left scripts. Hebrew and Arabic are in the first three.
 fn is_right_to_left(c: Char) -> Bool {
-  unicode.is_letter(c)
-    and Int(c) is 0x590..=0x8ff | 0xfb1d..=0xfdff | 0xfe70..=0xfeff | 0x10800..=0x10fff
+  Int(c) is 0x590..=0x8ff | 0xfb1d..=0xfdff | 0xfe70..=0xfeff | 0x10800..=0x10fff
       | 0x1e800..=0x1efff
+    and unicode.is_letter(c)
 }

@@ -1,16 +1,16 @@
 // The key's second page: everything that the coats imply about every hare.
 import ./chart { Chart }
 import ./family { HareId, Litter }
-import ./gene { Pair, hyphenated }
+import ./gene { Pair }
 import ./legend
+import ./naming { hyphenated }
 import ./page { Page }
 import ./pedigree
 import ./question { Question }
 import ./solver
 import ./wording { listed, pairs_text }
 
-pub fn svg(chart: Chart, questions: [Question], seed: Int) -> Text {
-  shown = chart.for_a_page()
+pub fn svg(shown: Chart, questions: [Question], seed: Int) -> Text {
   options = solver.possible_pairs(shown)
   widest = max(pedigree.least_width(shown), legend.least_width(shown.gene))
   var sheet = Page("Puzzle {seed}: all that the coats imply", widest)
@@ -50,7 +50,7 @@ fn hidden_coats(shown: Chart, options: [List<Pair>]) -> List<Text> {
   for id, coat in shown.coats {
     if coat is not none { continue }
     coats = Set.of(options[id].map(pair => shown.gene.coat_of(pair))).into_list()
-    names = coats.map(each => hyphenated(shown.gene.coat_text(each)))
+    names = coats.map(each => hyphenated(naming.coat_text(shown.gene, each)))
     words = "{if names.size == 1 { "must" } else { "could" }} be {listed(names, "or")}"
     hares_by_coats.get_or_insert(words, []).push(id)
   }
@@ -83,7 +83,7 @@ fn temptation(shown: Chart, options: [List<Pair>], litter: Litter) -> Text? {
 
   sex = shown.family.hares[parent].sex
   others = pairs_text(shown.gene, options[parent].filter(pair => pair != pure))
-  "For example, {shown.family.name(parent)} is {shown.gene.coat_text(coats[0])}, and so are all of {sex.possessive} young that we can see. That suggests {shown.gene.pair_text(pure)}, but {sex.subject} could still be {others}."
+  "For example, {shown.family.name(parent)} is {naming.coat_text(shown.gene, coats[0])}, and so are all of {sex.possessive} young that we can see. That suggests {shown.gene.pair_text(pure)}, but {sex.subject} could still be {others}."
 }
 
 fn names_text(shown: Chart, ids: [HareId]) -> Text {

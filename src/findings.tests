@@ -36,6 +36,6 @@ test "the choices for a hidden coat read back as its coats, whatever names are a
   name = "{each(words)} {each(words)} {each(words)}"
   parsed = masks.parse("{name}#553311 {each(">", ",")} white") catch _ { return }
   shown = Chart { gene: parsed, family: family_of([(0, 1)]), coats: [none, none, none] }
-  coats = parsed.pairs_by_coat().keys().map(coat => hyphenated(parsed.coat_text(coat)))
+  coats = parsed.pairs_by_coat().keys().map(coat => hyphenated(naming.coat_text(parsed, coat)))
   expect choices_in(hidden_coats(shown, solver.possible_pairs(shown))[0]) == coats
 }

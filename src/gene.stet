@@ -3,7 +3,8 @@
 // A version's position in its gene's list.
 pub type Version = Size
 
-// How a version is written and drawn. The color is in the form #rrggbb.
+// How a version is written and drawn. The color is in the form #rrggbb. The name is bare, and
+// naming.stet writes it for a page.
 pub data Label { name: Text, letter: Char, color: Text }
 
 // A hare's two copies of the gene. It doesn't record which parent each came from.
@@ -14,9 +15,6 @@ pub type Coat = plain(Version) | patched(Pair)
 // A version is listed before all those that it masks. `masking` has each pair whose first version
 // masks its second, so two versions can't mask each other.
 pub data Gene { labels: List<Label>, masking: Set<Pair> } where labels.size >= 2
-
-// What the chart calls a coat that it doesn't show.
-pub const hidden_coat_text = "hidden"
 
 pub fn Pair.new(one: Version, other: Version) -> Pair {
   Pair { first: min(one, other), second: max(one, other) }
@@ -96,17 +94,6 @@ pub fn Gene.pairs_by_coat(self) -> Map<Coat, List<Pair>> {
 pub fn Gene.pair_text(self, pair: Pair) -> Text {
   "{@labels[pair.first].letter}{@labels[pair.second].letter}"
 }
-
-// As in "black", or "black and white" for patches.
-pub fn Gene.coat_text(self, coat: Coat) -> Text {
-  match coat {
-    :plain(version) => @labels[version].name
-    :patched(pair) => "{@labels[pair.first].name} and {@labels[pair.second].name}"
-  }
-}
-
-// Writes a coat's or a version's name as in "black-and-white", which stays in one piece in a list.
-pub fn hyphenated(name: Str) -> Text { name.replace(" and ", "-and-") }
 
 // The rule of inheritance: the young hare's pair is made of one of its mother's two copies and one
 // of its father's.

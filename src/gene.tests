@@ -1,3 +1,5 @@
+import ./naming
+
 // Black and white both mask cream, and neither masks the other.
 fn example_gene() -> Gene {
   Gene {
@@ -12,7 +14,8 @@ fn example_gene() -> Gene {
 
 test "a coat shows the versions that aren't masked" {
   gene = example_gene()
-  coats = gene.pairs().map(pair => "{gene.pair_text(pair)} {gene.coat_text(gene.coat_of(pair))}")
+  coats =
+    gene.pairs().map(pair => "{gene.pair_text(pair)} {naming.coat_text(gene, gene.coat_of(pair))}")
   expect coats.join(", ") == "BB black, BW black and white, Bc black, WW white, Wc white, cc cream"
 }
 

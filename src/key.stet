@@ -24,7 +24,7 @@ type Section = List<Block>
 
 // Returns each page's SVG. `options` is the command line that makes this puzzle again.
 pub fn pages(made: Puzzle, seed: Int, options: Str) -> List<Text> {
-  shown = made.chart.for_a_page()
+  shown = made.chart
   columns = layout.columns(shown.family)
   var pictures = List<Picture>()
   for at, solution in made.solutions { pictures.push(excerpt.draw(shown, columns, solution, at)) }
@@ -110,7 +110,7 @@ fn answer_block(
 }
 
 fn answer_paragraphs(shown: Chart, solution: Solution) -> List<(Font, Text)> {
-  answer = narration.answer_text(shown.gene, solution.answer)
+  answer = wording.answer_for_key(shown.gene, solution.answer)
   var paragraphs: List<(Font, Text)> = [
     (bold_font, wording.question_text(shown, solution.question)),
     (answer_font, "{answer}. {narration.clues_text(shown, solution)}"),

@@ -1,6 +1,7 @@
 // Draws each coat that the gene can give, with the pairs that give it.
 import markup
 import ./gene { Coat, Gene }
+import ./naming
 import ./page { Page, body_font, bold_font, moved }
 import ./portrait
 import ./wording
@@ -38,7 +39,7 @@ pub fn add_to(edit sheet: Page, coat_gene: Gene) {
 fn cards(coat_gene: Gene) -> List<Card> {
   coat_gene.pairs_by_coat().map((coat, pairs) => Card {
     coat,
-    name: coat_gene.coat_text(coat),
+    name: naming.coat_text(coat_gene, coat),
     pairs: wording.pairs_text(coat_gene, pairs),
   })
 }

@@ -1,7 +1,6 @@
 import random
 import ./gene { Pair }
 import ./masks
-import ./narration
 import ./puzzle { Puzzle, Recipe }
 import ./question { Question }
 import ./samples { Rules, chart_of, model_answers, small_puzzle }
@@ -50,7 +49,7 @@ test "copying the key gets full marks, with or without its full stops" {
   stop = each("", ".")
   for solution in made.solutions {
     response = Response {
-      answer: narration.answer_text(gene, solution.answer) + stop,
+      answer: wording.answer_for_key(gene, solution.answer) + stop,
       hares: listed(solution.clues.sorted().map(id => shown.family.name(id)), "and") + stop,
     }
 

@@ -2,7 +2,8 @@
 import unicode
 import ./colors
 import ./direction
-import ./gene { Coat, Gene, Label, Pair, hidden_coat_text, hyphenated }
+import ./gene { Coat, Gene, Label, Pair }
+import ./naming { hidden_coat_text, hyphenated, is_name_char }
 
 pub type Mistake =
   | no_name
@@ -102,34 +103,14 @@ fn with_name_isolated(entry: Str) -> Text {
 fn check_coat_names(parsed: Gene) {
   var taken = Set.of([Text(hidden_coat_text)]), coats_by_key = Map<Text, Coat>()
   for coat, _ in parsed.pairs_by_coat() {
-    for name in names_for(parsed, coat) {
+    for name in naming.names_for(parsed, coat) {
       if not taken.add(hyphenated(name)) { fail Mistake.shared_name(name) }
-      named = coats_by_key.get_or_insert(coat_key(name), coat)
-      if named != coat { fail Mistake.alike_names(parsed.coat_text(named), name) }
+      named = coats_by_key.get_or_insert(naming.spelling_key(name), coat)
+      if named != coat {
+        fail Mistake.alike_names(naming.unmarked_coat_text(parsed, named), name)
+      }
     }
   }
-}
-
-// A student may give the colors of a patched coat in either order.
-pub fn names_for(parsed: Gene, coat: Coat) -> Set<Text> {
-  var names = Set.of([parsed.coat_text(coat)])
-  if coat is :patched(pair) {
-    names.add("{parsed.labels[pair.second].name} and {parsed.labels[pair.first].name}")
-  }
-
-  names
-}
-
-// Names have the same key if they differ only in case, in accents on Latin and Greek letters, in
-// the dot of an i, or in hyphens around "and". Going by way of capitals makes ı an i.
-pub fn coat_key(name: Str) -> Text {
-  var key = "", drops_marks = false
-  for c in unicode.nfd(unicode.fold_full(unicode.upper(unicode.nfd(name)))).chars {
-    if not is_mark(c) { drops_marks = unicode.script(c) is :latin | :greek }
-    if not (is_mark(c) and drops_marks) { key.push_char(c) }
-  }
-
-  hyphenated(key)
 }
 
 // Splits [LETTER=]NAME[#RRGGBB] into its letter, its name and its digits.
@@ -159,12 +140,6 @@ fn parse_entry(written: Str) -> Entry {
 
   entry
 }
-
-fn is_name_char(c: Char) -> Bool {
-  unicode.is_letter(c) or is_mark(c) or c is '0'..='9' | ' ' | '-'
-}
-
-fn is_mark(c: Char) -> Bool { unicode.category(c).label.starts_with("M") }
 
 // Adds the entry to what's known of its version, and returns that version's position.
 fn merge(edit entries: List<Entry>, take entry: Entry) -> Size {

@@ -3,7 +3,7 @@ import ./samples { spellings, tricky_names }
 fn coats(rules: Str) -> Text {
   parsed = parse(rules)
   parsed.pairs()
-    .map(pair => "{parsed.pair_text(pair)} {parsed.coat_text(parsed.coat_of(pair))}")
+    .map(pair => "{parsed.pair_text(pair)} {naming.coat_text(parsed, parsed.coat_of(pair))}")
     .join(", ")
 }
 

@@ -2,18 +2,9 @@
 import ./chart { Chart }
 import ./family { HareId }
 import ./gene { Gene, Pair, Version }
-import ./question { Answer }
+import ./naming
 import ./reasoning { Move, Solution, having_one_of, nothing_known, other_copies, passable }
 import ./wording { listed, pairs_text }
-
-pub fn answer_text(coat_gene: Gene, answer: Answer) -> Text {
-  match answer {
-    :pair(pair) => coat_gene.pair_text(pair)
-    :coat(coat) => wording.capitalized(coat_gene.coat_text(coat))
-    :carries(true) => "Yes"
-    :carries(false) => "No"
-  }
-}
 
 pub fn clues_text(shown: Chart, solution: Solution) -> Text {
   names = solution.clues.sorted().map(id => shown.family.name(id))
@@ -66,7 +57,7 @@ fn reason(shown: Chart, known: [List<Pair>], move: Move) -> Text {
   gifts = copies.map(versions => letters(shown.gene, versions))
   match move {
     :coat(_) =>
-      "{name} is {shown.gene.coat_text(shown.coats[subject] else panic("a clue is shown"))}"
+      "{name} is {naming.coat_text(shown.gene, shown.coats[subject] else panic("a clue is shown"))}"
     :from_parent(_, parent) => "{name}'s {parent.parent}, {others[0]}, can only pass on {gifts[0]}"
     :from_parents(_) => "{name} got {gifts[0]} from {sex.possessive} mother, {others[0]}, and {gifts[1]} from {sex.possessive} father, {others[1]}"
     :from_young(young, _) => "{name} must have passed {gifts[0]} to {sex.possessive} {hares.hares[young].sex.young} {others[0]}"
@@ -89,7 +80,7 @@ fn conclusion(shown: Chart, solution: Solution, options: [Pair]) -> Text? {
   sex = shown.family.hares[solution.question.hare].sex
   opening = if options.size == 1 { "So" } else { "In each case," }
   if solution.answer is :coat(coat) {
-    return "{opening} {sex.possessive} coat is {shown.gene.coat_text(coat)}."
+    return "{opening} {sex.possessive} coat is {naming.coat_text(shown.gene, coat)}."
   }
 
   :carries(version) = solution.question.ask else return none

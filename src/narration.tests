@@ -6,7 +6,7 @@ import ./samples { chart_of }
 fn told(coats: Str, hare: HareId, ask: Ask, moves: [Move]) -> List<Text> {
   shown = chart_of("black > brown > cream", [(0, 1)], coats)
   solution = reasoning.solution_by(shown, Question { hare, ask }, moves) else panic("it's settled")
-  [answer_text(shown.gene, solution.answer), clues_text(shown, solution)]
+  [wording.answer_for_key(shown.gene, solution.answer), clues_text(shown, solution)]
     + steps_text(shown, solution)
 }
 

@@ -2,8 +2,8 @@
 import markup
 import ./chart { Chart }
 import ./family { HareId, Litter }
-import ./gene { hidden_coat_text }
 import ./layout
+import ./naming { hidden_coat_text }
 import ./page { Font, Page, accent, faint, moved, small_font }
 import ./portrait { radius }
 
@@ -95,10 +95,10 @@ fn labeled_hare(shown: Chart, id: HareId, question: Size?) -> Html {
 fn caption(shown: Chart, id: HareId) -> List<Text> {
   coat = shown.coats[id] else return [hidden_coat_text]
   match coat {
-    :plain(version) => [shown.gene.labels[version].name]
+    :plain(version) => [naming.version_text(shown.gene, version)]
     :patched(pair) => [
-      shown.gene.labels[pair.first].name,
-      "and {shown.gene.labels[pair.second].name}",
+      naming.version_text(shown.gene, pair.first),
+      "and {naming.version_text(shown.gene, pair.second)}",
     ]
   }
 }

@@ -1,13 +1,14 @@
 // What's printed for the teacher to mark with.
 import printf
 import ./cells { Register }
+import ./direction
 import ./evidence
-import ./gene { Gene, hyphenated }
+import ./gene { Gene }
 import ./marking { Mark, full_points }
 import ./puzzle { Puzzle }
 import ./question { Answer }
 import ./spreadsheet { Student }
-import ./wording { listed }
+import ./wording { answer_for_terminal, listed }
 
 const most_proofs = 20
 
@@ -16,8 +17,8 @@ pub fn proof_lines(made: Puzzle) -> List<Text> {
   shown = made.chart
   var lines = List<Text>()
   for at, solution in made.solutions {
-    asked = wording.question_text(shown, solution.question)
-    lines.push("{at + 1}. {asked} {answer_text(shown.gene, solution.answer)}")
+    asked = direction.without_marks(wording.question_text(shown, solution.question))
+    lines.push("{at + 1}. {asked} {answer_for_terminal(shown.gene, solution.answer)}")
     proofs = evidence.proofs(shown, solution, most_proofs)
     if proofs.size > most_proofs {
       lines.push("  More than {most_proofs} proofs. Use --mark.")
@@ -64,20 +65,10 @@ pub fn mark_lines(made: Puzzle, students: [Student]) -> List<Text> {
 fn remark(coat_gene: Gene, answer: Answer, mark: Mark) -> Text? {
   match mark {
     :no_answer => "no answer"
-    :wrong(written) => "wrong: \"{written}\", not {answer_text(coat_gene, answer)}"
+    :wrong(written) => "wrong: \"{written}\", not {answer_for_terminal(coat_gene, answer)}"
     :no_such_hare(name) => "no such hare: \"{name}\""
-    :not_proved(others) => "not proved: it could also be {listed(others.map(other => answer_text(coat_gene, other)), "or")}"
+    :not_proved(others) => "not proved: it could also be {listed(others.map(other => answer_for_terminal(coat_gene, other)), "or")}"
     :padded => "padded"
     :full => none
-  }
-}
-
-// As on the solved page.
-fn answer_text(coat_gene: Gene, answer: Answer) -> Text {
-  match answer {
-    :pair(pair) => coat_gene.pair_text(pair)
-    :coat(coat) => hyphenated(coat_gene.coat_text(coat))
-    :carries(true) => "yes"
-    :carries(false) => "no"
   }
 }

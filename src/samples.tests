@@ -5,6 +5,7 @@ import ./chart { Chart }
 import ./family { Family, HareId, Sex }
 import ./gene { Gene, Pair }
 import ./masks
+import ./naming
 import ./question { Answer, Ask, Question }
 import ./reasoning { Solution }
 
@@ -19,7 +20,10 @@ pub fn chart_of(rules: Str, litters: [(HareId, Size)], coats: Str) -> Chart {
     coats: coats.split(',').map(text => if text.trim() == "?" {
       none
     } else {
-      some(all_coats.first_where(coat => parsed.coat_text(coat) == text.trim()) else panic("typo"))
+      some(
+        all_coats.first_where(coat => naming.unmarked_coat_text(parsed, coat) == text.trim())
+          else panic("typo")
+      )
     }),
   }
 }
@@ -104,7 +108,9 @@ pub fn all_histories(shown: Chart, seen: [HareId]) -> List<List<Pair>> {
 
       for pair in pairs {
         if seen.has(id) and shown.coats[id] is some(coat) {
-          if shown.gene.coat_text(coat) != model_coat(shown.gene, pair) { continue }
+          if naming.unmarked_coat_text(shown.gene, coat) != model_coat(shown.gene, pair) {
+            continue
+          }
         }
 
         longer.push(history + [pair])

@@ -1,6 +1,7 @@
 import random
 import ./breeding
 import ./masks
+import ./naming
 import ./samples { Rules, all_histories, chart_of, family_of, model_coat, small_families }
 import ./solver
 
@@ -113,7 +114,8 @@ test "every history that gives the clues' coats agrees, and no step is idle" (
     for pair in pairs {
       expect match (solution.question.ask, solution.answer) {
         (:pair, :pair(said)) => said == pair
-        (:coat, :coat(said)) => coat_gene.coat_text(said) == model_coat(coat_gene, pair)
+        (:coat, :coat(said)) =>
+          naming.unmarked_coat_text(coat_gene, said) == model_coat(coat_gene, pair)
         (:carries(version), :carries(said)) => said == [pair.first, pair.second].has(version)
         else => false
       }

@@ -21,8 +21,7 @@ const advice =
 const indent = 34
 const gutter = 30
 
-pub fn svg(chart: Chart, questions: [Question], seed: Int) -> Text {
-  shown = chart.for_a_page()
+pub fn svg(shown: Chart, questions: [Question], seed: Int) -> Text {
   widest = max(pedigree.least_width(shown), legend.least_width(shown.gene))
   var sheet = Page(title, max(widest, questions_least_width(shown, questions)))
   sheet.parts.push(moved(sheet.width - page.margin - 400, page.margin + 26, blank("Name", 400)))

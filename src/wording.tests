@@ -43,4 +43,8 @@ test "the sentences give the teacher's rules, whatever the names" {
     == Set.of([(names[0], names[1]), (names[0], names[2]), (names[1], names[2])])
 }
 
-expect capitalized(direction.isolated("dark חום")) == direction.isolated("Dark חום")
+test "a patched coat is a sentence on the key, and one word with no marks on the terminal" {
+  (parsed, answer) = (masks.parse("white, חום#884422"), Answer.coat(:patched(Pair(0, 1))))
+  expect answer_for_key(parsed, answer) == "White and \u{2067}חום\u{2069}"
+  expect answer_for_terminal(parsed, answer) == "white-and-חום"
+}
