@@ -22,8 +22,8 @@ const advice =
 // Blocks that stay together on one page.
 type Section = List<Block>
 
-// Returns each page's SVG. `options` is the command line that makes this puzzle again.
-pub fn pages(made: Puzzle, seed: Int, options: Str) -> List<Text> {
+// Returns each page's SVG.
+pub fn pages(made: Puzzle, seed: Int, last_line: Str) -> List<Text> {
   shown = made.chart
   columns = layout.columns(shown.family)
   var pictures = List<Picture>()
@@ -36,15 +36,15 @@ pub fn pages(made: Puzzle, seed: Int, options: Str) -> List<Text> {
     for (font, words) in paragraphs { text_width = max(text_width, font.least_width(words)) }
   }
 
-  (rules, again) = (wording.gene_text(shown.gene), "To make this puzzle again: {options}")
+  rules = wording.gene_text(shown.gene)
   widest = max(
     indent + text_width + gutter + picture_width,
-    max(body_font.least_width(rules), small_font.least_width(again)),
+    max(body_font.least_width(rules), small_font.least_width(last_line)),
   )
 
   blank = Page("", widest)
   opening: Section = [blank.paragraph(rules), blank.paragraph(advice)]
-  closing: Section = [blank.paragraph(again, small_font)]
+  closing: Section = [blank.paragraph(last_line, small_font)]
   answers = List.filled_by(
     texts.size,
     at => answer_block(blank, texts[at], at, pictures[at], picture_width),

@@ -2,49 +2,17 @@
 import cli
 import io
 import system
-import ./breeding { Generations, Percent }
 import ./cells { Register }
 import ./family { HareId }
 import ./filing { Pages }
 import ./findings
 import ./key
-import ./masks
+import ./last_line
+import ./options { Options, Seed }
 import ./printout
-import ./puzzle { Puzzle, QuestionCount, Recipe }
+import ./puzzle { Puzzle }
 import ./sheet
 import ./spreadsheet { BadRow }
-
-type Seed = Int where it >= 0, "can't be negative"
-
-// Makes an inheritance puzzle about a family of hares, and saves its sheet and its key as SVG.
-//
-// In the masking rules, each version masks those after it, and commas separate chains, as in
-// "black > cream, white > cream". If neither of a hare's versions masks the other, it has patches.
-// To choose a version's letter and color, write it as in M=moonlit#c8d0ff.
-data Options {
-  masks: Text = "black > brown > cream",  // which versions mask which
-  generations: Generations = 4,           // how many generations to breed, up to 100
-  questions: QuestionCount = 6,           // how many questions to ask
-  hide: Percent = 30,                     // how many of the coats to hide
-  cover: Text?,                           // hide these hares' coats too, as in "Dock, Ned"
-  seed: Seed?,                            // the puzzle's number, to make the same one again
-  out: cli.File?,                         // where to save it, if not in this folder
-  replace: Bool,                          // replace a saved puzzle that has the same --seed
-  proofs: Bool,                           // print each question's proofs, and save nothing
-  mark: cli.File?,                        // mark the class's answers in a CSV, and save nothing
-}
-  where seed is not none or not proofs, "--proofs needs the puzzle's --seed",
-    seed is not none or mark is none, "--mark needs the puzzle's --seed",
-    seed is not none or cover is none, "--cover needs the puzzle's --seed",
-    not proofs or mark is none, "--proofs and --mark can't be given together"
-
-Options is cli.Cli {
-  masks as "--masks RULES",
-  hide as "--hide PERCENT",
-  cover as "--cover NAMES",
-  out as "-o --out FOLDER",
-  mark as "--mark FILE"
-}
 
 spec fn was_asked_to_replace() -> Bool {
   any cli.read<Options>(_, _, _, _, _) returned options {
@@ -83,8 +51,8 @@ type IfTaken = draw_again | keep | replace
 // The folder has a page with this run's number, which isn't one that this run would save.
 data OtherPage { name: Text }
 
-fn Options.if_taken(self) -> IfTaken {
-  if @seed is none { :draw_again } else if @replace { :replace } else { :keep }
+fn if_taken_for(options: Options) -> IfTaken {
+  if options.seed is none { :draw_again } else if options.replace { :replace } else { :keep }
 }
 
 // Returns false, and saves nothing, if the seed has to be drawn again.
@@ -154,17 +122,9 @@ fn help_to_mark(made: Puzzle, seed: Seed, folder: Path, answers: cli.File?) -> u
 }
 
 // Returns the hares that --cover newly hides, in the key's order.
-fn Options.hares_to_cover(self, plain: Puzzle) -> List<HareId> {
-  written = @cover else return []
+fn hares_to_cover(options: Options, plain: Puzzle) -> List<HareId> {
+  written = options.cover else return []
   plain.chart.shown_among(Register(plain.chart.family).hares_in(written))
-}
-
-// Rules that were accepted have no quote in them. They may start with a hyphen, which is only taken
-// after an equals sign.
-fn Options.text(self, seed: Seed, covered: [Text]) -> Text {
-  rules = masks.for_a_page(@masks)
-  ending: Text = if covered.is_empty() { "" } else { " --cover='{covered.join(", ")}'" }
-  "--seed {seed} --masks='{rules}' --generations {@generations} --questions {@questions} --hide {@hide}{ending}"
 }
 
 fn report(exit_code: u8, message: Str) -> u8 {
@@ -173,15 +133,8 @@ fn report(exit_code: u8, message: Str) -> u8 {
 
 fn main() -> u8 {
   options = cli.read<Options>("hares") catch e { return cli.report(e) }
-  gene = masks.parse(options.masks) catch e { return report(2, "--masks: {e.message()}") }
-  recipe = Recipe {
-    gene,
-    generations: options.generations,
-    hidden: options.hide,
-    questions: options.questions,
-  }
-
-  folder: Path = if options.out is some(named) { named.path() } else { "." }
+  recipe = options.recipe() catch e { return report(2, "--masks: {e.message()}") }
+  folder = options.folder()
 
   // A fresh seed is drawn again if it turns out to be an earlier puzzle's.
   loop {
@@ -193,7 +146,7 @@ fn main() -> u8 {
       )
     }
 
-    covered = options.hares_to_cover(plain) catch e {
+    covered = hares_to_cover(options, plain) catch e {
       return report(2, "--cover: no such hare: \"{e.name}\"")
     }
 
@@ -209,14 +162,15 @@ fn main() -> u8 {
       return help_to_mark(made, seed, folder, options.mark)
     }
 
+    again = last_line.text(options, seed, covered.map(id => made.chart.family.name(id)))
     pages = Pages {
       seed,
       sheet: sheet.svg(made.chart, made.questions(), seed),
-      key: key.pages(made, seed, options.text(seed, covered.map(id => made.chart.family.name(id)))),
+      key: key.pages(made, seed, again),
       solved: findings.svg(made.chart, made.questions(), seed),
     }
 
-    is_saved = save(folder, pages, options.if_taken()) catch e {
+    is_saved = save(folder, pages, if_taken_for(options)) catch e {
       return report(3, match e {
         OtherPage(other) => "{other.name} is already there, and isn't a page of this puzzle, so nothing was saved. Use another --seed or --out, or add --replace to replace the old puzzle"
         io.Error(problem) => "{problem}"

@@ -85,19 +85,6 @@ pub fn parse(rules: Str) -> Gene {
   parsed
 }
 
-// Returns rules that were accepted, as the key prints them. They may have spaces that a page can't
-// show, and need some around each sign to let a long line wrap.
-pub fn for_a_page(rules: Str) -> Text {
-  spaced = direction.without_marks(rules).replace(">", " > ").replace(",", ", ")
-  chains = unicode.words(spaced).join(" ")
-  chains.split(',').map(chain => chain.split('>').map(with_name_isolated).join(">")).join(",")
-}
-
-fn with_name_isolated(entry: Str) -> Text {
-  (_, name, _) = entry_parts(entry)
-  entry.replace(name, direction.isolated(name))
-}
-
 // A student can't tell a version called "black and tan" from patches of black and of tan, and
 // marking can't tell names that have the same key.
 fn check_coat_names(parsed: Gene) {
@@ -114,7 +101,7 @@ fn check_coat_names(parsed: Gene) {
 }
 
 // Splits [LETTER=]NAME[#RRGGBB] into its letter, its name and its digits.
-fn entry_parts(written: Str) -> (Str?, Str, Str?) {
+pub fn entry_parts(written: Str) -> (Str?, Str, Str?) {
   (head, digits) = written.cut('#')
   (before, after) = head.cut('=')
   letter: Str? = if after is none { none } else { before.trim() }
