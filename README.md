@@ -207,7 +207,7 @@ always finds some is only tested.
 **Also only tested:** finding a puzzle at all, that each question is about a different hare and needs a
 relative's coat, that the reasoning has no idle step, that the sheet gives nothing away, and that a
 seed gives the same puzzle in every run and release. To help with that last one, package.stet lets only
-src/main.stet read the clock or fresh random numbers. The solver is also compared with a list of every
+src/main.stet and src/saving.stet read the clock or fresh random numbers. The solver is also compared with a list of every
 history of some small families.
 
 test/student.py reads the saved pages of over 200 puzzles, with genes of two to seven versions, as a

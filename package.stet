@@ -5,5 +5,7 @@ limits src/main.stet
   may read $--mark
   may edit $--out, .
 
-  // No other module can read the clock or fresh random numbers, so a seed repeats its pages.
-  only src/main may use ports
+  // No module that makes a page can read the clock or fresh random numbers, so a seed repeats its
+  // pages. Saving needs both for the folder's lock, but it's only given pages that are finished.
+  only src/main, src/saving may use ports
+  only src/saving may use files except files.read

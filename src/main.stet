@@ -11,6 +11,7 @@ import ./last_line
 import ./options { Options, Seed }
 import ./printout
 import ./puzzle { Puzzle }
+import ./saving { IfTaken, InTheWay }
 import ./sheet
 import ./spreadsheet { BadRow }
 
@@ -30,8 +31,8 @@ spec fn was_asked_to_save() -> Bool {
 }
 
 // Neither --proofs nor --mark creates, changes or removes anything.
-claim before save(_, _, _) { was_asked_to_save() }
-claim never uses files except [files.read, save]
+claim before saving.save(_, _, _) { was_asked_to_save() }
+claim never uses files except [files.read, saving.save]
 
 claim never uses files except [
   files.read,
@@ -45,57 +46,15 @@ claim never uses files except [
 // A fresh seed is short enough to copy from a printed page.
 const fresh_seeds = 1_000_000
 
-// What a run does if the folder already has pages with its number.
-type IfTaken = draw_again | keep | replace
-
-// The folder has a page with this run's number, which isn't one that this run would save.
-data OtherPage { name: Text }
-
 fn if_taken_for(options: Options) -> IfTaken {
-  if options.seed is none { :draw_again } else if options.replace { :replace } else { :keep }
-}
-
-// Returns false, and saves nothing, if the seed has to be drawn again.
-//
-// All of the old pages go before any new one comes, so that a failure never mixes two puzzles. The
-// sheet goes first and comes last, so that a failure never takes its key from it.
-fn save(folder: Path, pages: Pages, if_taken: IfTaken) -> Bool {
-  io.make_folders(folder)
-  _lock = io.lock("{folder}/")  // Runs take turns, or their pages could be mixed.
-  io.sync(folder)               // This run may build on what an interrupted one left.
-  files = pages.files()
-  surplus = io.list_names(folder).filter(name => pages.is_surplus(name))
-  found = surplus + files.keys().filter(name => io.exists("{folder}/{name}"))
-  for name in reverse found {
-    match if_taken {
-      :draw_again => return false
-      :keep => {
-        is_same = files.get(name) is some(svg) and has_contents("{folder}/{name}", svg)
-        if not is_same { fail OtherPage { name } }
-      }
-      :replace => io.remove("{folder}/{name}")
-    }
-  }
-
-  for name, svg in files {
-    if not io.exists("{folder}/{name}") { io.save_new("{folder}/{name}", svg) }
-  }
-
-  Console.print(pages.summary())
-  true
-}
-
-fn has_contents(path: Path, svg: Str) -> Bool {
-  found = io.stat(path) else return false  // It's a link that leads nowhere.
-  found.kind is :file and found.size == svg.size and io.read(path) == svg.bytes
+  if options.seed is none { :refuse } else if options.replace { :replace } else { :complete }
 }
 
 // Returns the exit code. A sheet that differs was probably made with an option that's missing now.
 fn help_to_mark(made: Puzzle, seed: Seed, folder: Path, answers: cli.File?) -> u8 {
   name = filing.sheet_name(seed)
-  path: Path = "{folder}/{name}"
   svg = sheet.svg(made.chart, made.questions(), seed)
-  is_other = (io.exists(path) and not has_contents(path, svg)) catch e { return report(3, "{e}") }
+  is_other = saving.has_other_sheet(folder, seed, svg) catch e { return report(3, "{e}") }
   if is_other {
     return report(
       3,
@@ -170,13 +129,15 @@ fn main() -> u8 {
       solved: findings.svg(made.chart, made.questions(), seed),
     }
 
-    is_saved = save(folder, pages, if_taken_for(options)) catch e {
+    saving.save(folder, pages, if_taken_for(options)) catch e {
+      if e is InTheWay(_) and options.seed is none { continue }
       return report(3, match e {
-        OtherPage(other) => "{other.name} is already there, and isn't a page of this puzzle, so nothing was saved. Use another --seed or --out, or add --replace to replace the old puzzle"
+        InTheWay(other) => "{other.name} is already there, and isn't a page of this puzzle, so nothing was saved. Use another --seed or --out, or add --replace to replace the old puzzle"
         io.Error(problem) => "{problem}"
       })
     }
 
-    if is_saved { return 0 }
+    Console.print(pages.summary())
+    return 0
   }
 }
