@@ -1,4 +1,4 @@
-// The command: reads the options, makes a puzzle, and saves it or helps to mark it.
+// The command: makes a puzzle, and saves it or helps to mark it. Each step words its own refusal.
 import cli
 import io
 import system
@@ -10,10 +10,10 @@ import ./key
 import ./last_line
 import ./options { Options, Seed }
 import ./printout
-import ./puzzle { Puzzle }
+import ./puzzle { Puzzle, Recipe }
 import ./saving { IfTaken, InTheWay }
 import ./sheet
-import ./spreadsheet { BadRow }
+import ./spreadsheet { BadRow, Student }
 
 spec fn was_asked_to_replace() -> Bool {
   any cli.read<Options>(_, _, _, _, _) returned options {
@@ -46,98 +46,135 @@ claim never uses files except [
 // A fresh seed is short enough to copy from a printed page.
 const fresh_seeds = 1_000_000
 
-fn if_taken_for(options: Options) -> IfTaken {
-  if options.seed is none { :refuse } else if options.replace { :replace } else { :complete }
+table Trouble       | exit_code: u8 {
+  too_few_questions | 1
+  bad_input         | 2
+  folder            | 3
 }
 
-// Returns the exit code. A sheet that differs was probably made with an option that's missing now.
-fn help_to_mark(made: Puzzle, seed: Seed, folder: Path, answers: cli.File?) -> u8 {
-  name = filing.sheet_name(seed)
-  svg = sheet.svg(made.chart, made.questions(), seed)
-  is_other = saving.has_other_sheet(folder, seed, svg) catch e { return report(3, "{e}") }
-  if is_other {
-    return report(
-      3,
-      "{name} isn't this puzzle's sheet. Give the options that made it, which are at the end of its key",
-    )
-  }
-
-  lines = match answers {
-    none => printout.proof_lines(made)
-    some(file) => {
-      students = spreadsheet.students(io.read(file.path()), made.solutions.size) catch e {
-        return report(2, match e {
-          BadRow(bad) => "{file.text()}: {bad.message()}"
-          io.Error(problem) => "{problem}"
-        })
-      }
-
-      printout.mark_lines(made, students)
-    }
-  }
-
-  for line in lines { Console.print(line) }
-  0
-}
-
-// Returns the hares that --cover newly hides, in the key's order.
-fn hares_to_cover(options: Options, plain: Puzzle) -> List<HareId> {
-  written = options.cover else return []
-  plain.chart.shown_among(Register(plain.chart.family).hares_in(written))
-}
-
-fn report(exit_code: u8, message: Str) -> u8 {
-  io.report(exit_code, "hares: {system.unquoted_line(message)}")
-}
+// Why the run stopped, in words for the teacher.
+data Refusal { trouble: Trouble, message: Text }
 
 fn main() -> u8 {
   options = cli.read<Options>("hares") catch e { return cli.report(e) }
-  recipe = options.recipe() catch e { return report(2, "--masks: {e.message()}") }
-  folder = options.folder()
-
-  // A fresh seed is drawn again if it turns out to be an earlier puzzle's.
-  loop {
-    seed: Seed = options.seed else Random.below(fresh_seeds)
-    plain = Puzzle(recipe, seed) catch e {
-      return report(
-        1,
-        "the families that were bred had at most {e.most.with_noun("question", "questions")} to ask, not {recipe.questions}. Try fewer --questions, more --generations or another --hide",
-      )
+  run(options) catch e {
+    return match e {
+      Refusal(refusal) => report(refusal.trouble, refusal.message)
+      io.Error(problem) => report(:folder, "{problem}")
     }
-
-    covered = hares_to_cover(options, plain) catch e {
-      return report(2, "--cover: no such hare: \"{e.name}\"")
-    }
-
-    made = plain.covering(covered) catch e {
-      asked = plain.chart.family.name(plain.questions()[e.position].hare)
-      return report(
-        2,
-        "--cover: the coats that are left don't settle question {e.position + 1}, about {asked}. Cover fewer hares. Without --cover, --proofs lists the relatives that settle it",
-      )
-    }
-
-    if options.proofs or options.mark is not none {
-      return help_to_mark(made, seed, folder, options.mark)
-    }
-
-    again = last_line.text(options, seed, covered.map(id => made.chart.family.name(id)))
-    pages = Pages {
-      seed,
-      sheet: sheet.svg(made.chart, made.questions(), seed),
-      key: key.pages(made, seed, again),
-      solved: findings.svg(made.chart, made.questions(), seed),
-    }
-
-    saving.save(folder, pages, if_taken_for(options)) catch e {
-      if e is InTheWay(_) and options.seed is none { continue }
-      return report(3, match e {
-        InTheWay(other) => "{other.name} is already there, and isn't a page of this puzzle, so nothing was saved. Use another --seed or --out, or add --replace to replace the old puzzle"
-        io.Error(problem) => "{problem}"
-      })
-    }
-
-    Console.print(pages.summary())
-    return 0
   }
+
+  0
+}
+
+fn report(trouble: Trouble, message: Str) -> u8 {
+  io.report(trouble.exit_code, "hares: {system.unquoted_line(message)}")
+}
+
+fn run(options: Options) {
+  recipe = options.recipe() catch e {
+    fail Refusal { trouble: :bad_input, message: "--masks: {e.message()}" }
+  }
+
+  // --cover, --proofs and --mark all need a seed.
+  seed = options.seed else return save_fresh_puzzle(options, recipe)
+  plain = breed(recipe, seed)
+  covered = hares_to_cover(plain, options.cover)
+  made = cover(plain, covered)
+  if options.proofs {
+    check_sheet(options.folder(), made, seed)
+    print_lines(printout.proof_lines(made))
+  } else if options.mark is some(file) {
+    check_sheet(options.folder(), made, seed)
+    print_lines(printout.mark_lines(made, read_class(file, made.solutions.size)))
+  } else {
+    save_seeded_puzzle(options, draw_pages(options, made, seed, covered))
+  }
+}
+
+// The seed is drawn again if it turns out to be an earlier puzzle's.
+fn save_fresh_puzzle(options: Options, recipe: Recipe) {
+  loop {
+    seed = Random.below(fresh_seeds)
+    pages = draw_pages(options, breed(recipe, seed), seed, covered: [])
+    saving.save(options.folder(), pages, :refuse) catch InTheWay(_) { continue }
+    Console.print(pages.summary())
+    return
+  }
+}
+
+fn save_seeded_puzzle(options: Options, pages: Pages) {
+  if_taken: IfTaken = if options.replace { :replace } else { :complete }
+  saving.save(options.folder(), pages, if_taken) catch InTheWay(other) {
+    fail Refusal {
+      trouble: :folder,
+      message: "{other.name} is already there, and isn't a page of this puzzle, so nothing was saved. Use another --seed or --out, or add --replace to replace the old puzzle",
+    }
+  }
+
+  Console.print(pages.summary())
+}
+
+fn breed(recipe: Recipe, seed: Seed) -> Puzzle {
+  Puzzle(recipe, seed) catch e {
+    fail Refusal {
+      trouble: :too_few_questions,
+      message: "the families that were bred had at most {e.most.with_noun("question", "questions")} to ask, not {recipe.questions}. Try fewer --questions, more --generations or another --hide",
+    }
+  }
+}
+
+// Returns the hares that --cover newly hides, in the key's order.
+fn hares_to_cover(plain: Puzzle, names: Str?) -> List<HareId> {
+  written = names else return []
+  named = Register(plain.chart.family).hares_in(written) catch e {
+    fail Refusal { trouble: :bad_input, message: "--cover: no such hare: \"{e.name}\"" }
+  }
+
+  plain.chart.shown_among(named)
+}
+
+fn cover(plain: Puzzle, hares: [HareId]) -> Puzzle {
+  plain.covering(hares) catch e {
+    asked = plain.chart.family.name(plain.questions()[e.position].hare)
+    fail Refusal {
+      trouble: :bad_input,
+      message: "--cover: the coats that are left don't settle question {e.position + 1}, about {asked}. Cover fewer hares. Without --cover, --proofs lists the relatives that settle it",
+    }
+  }
+}
+
+fn draw_pages(options: Options, made: Puzzle, seed: Seed, covered: [HareId]) -> Pages {
+  covered_names = covered.map(id => made.chart.family.name(id))
+  Pages {
+    seed,
+    sheet: sheet.svg(made.chart, made.questions(), seed),
+    key: key.pages(made, seed, last_line.text(options, seed, covered_names)),
+    solved: findings.svg(made.chart, made.questions(), seed),
+  }
+}
+
+// A sheet that differs was probably made with an option that's missing now.
+fn check_sheet(folder: Path, made: Puzzle, seed: Seed) {
+  if saving.has_other_sheet(folder, seed, sheet.svg(made.chart, made.questions(), seed)) {
+    fail Refusal {
+      trouble: :folder,
+      message: "{filing.sheet_name(seed)} isn't this puzzle's sheet. Give the options that made it, which are at the end of its key",
+    }
+  }
+}
+
+fn read_class(file: cli.File, questions: Size) -> List<Student> {
+  spreadsheet.students(io.read(file.path()), questions) catch e {
+    message: Text = match e {
+      BadRow(bad) => "{file.text()}: {bad.message()}"
+      io.Error(problem) => "{problem}"
+    }
+
+    fail Refusal { trouble: :bad_input, message }
+  }
+}
+
+fn print_lines(lines: [Text]) {
+  for line in lines { Console.print(line) }
 }
