@@ -15,8 +15,22 @@ const small = "--generations 3 --questions 2"
 const two_page_key = "{small} --masks '{"very ".repeat(600)}pale#eeeeee > black'"
 const three_page_key = "{small} --masks '{"very ".repeat(1200)}pale#eeeeee > black'"
 
+fn printing(lines: Str) -> CommandResult { CommandResult { stdout: "{lines}\n" } }
+
+// What a run prints when it saves a puzzle whose key has one page.
+fn announcing(seed: Int) -> CommandResult {
+  printing(
+    "For the class: hares-{seed}-sheet.svg\nFor you: hares-{seed}-key.svg and hares-{seed}-solved.svg"
+  )
+}
+
 fn refused(exit_code: u8, message: Str) -> CommandResult {
   CommandResult { exit_code, stderr: "hares: {message}\n" }
+}
+
+// A spreadsheet's first row, as in "Name,1,Coats,2,Coats".
+fn headings(questions: Size) -> Text {
+  "Name" + List.filled_by(questions, at => ",{at + 1},Coats").join("")
 }
 
 // Returns each file's name and contents.
@@ -30,8 +44,10 @@ fn files_in(folder: Str) -> Map<Text, Text> {
   files
 }
 
+fn whole_disk() -> Map<Text, List<u8>> { main_host().edit_disk(disk => disk.files) }
+
 // Returns the pages that these options save in an empty folder.
-fn pages_of(options: Str) -> Map<Text, Text> {
+fn pages_made_by(options: Str) -> Map<Text, Text> {
   expect run_command("{options} --out empty").exit_code == 0
   pages = files_in("empty")
   for name, _ in pages { remove_file("empty/{name}") }
@@ -40,10 +56,7 @@ fn pages_of(options: Str) -> Map<Text, Text> {
 
 test "the same seed saves the same puzzle" with scenarios {
   with_tool(() => {
-    expect run_command("{small} --seed 7") == CommandResult {
-      stdout: "For the class: hares-7-sheet.svg\nFor you: hares-7-key.svg and hares-7-solved.svg\n",
-    }
-
+    expect run_command("{small} --seed 7") == announcing(7)
     expect run_command("{small} --seed 7 --out new/folder").exit_code == 0
     saved = read_file("hares-7-sheet.svg") else panic("it was saved")
     expect saved.starts_with("<svg ") and saved.count(">Answer</text>") == 2
@@ -107,26 +120,25 @@ test "a failing disk never leaves a sheet beside another puzzle's key" with scen
 }
 
 // A save that was killed may leave a hidden file.
-fn pages_in(folder: Str) -> Map<Text, Text> {
-  var pages = files_in(folder)
-  pages.retain((name, _) => not name.starts_with("."))
-  pages
+fn without_hidden(take files: Map<Text, Text>) -> Map<Text, Text> {
+  files.retain((name, _) => not name.starts_with("."))
+  files
 }
 
 test "whatever stops --replace, the pages are one puzzle's, and a rerun finishes" with scenarios {
   set_time_limit(120s)
   with_tool(() => {
     (earlier, later) = ("{three_page_key} --seed 7", "{two_page_key} --seed 7")
-    puzzles = [pages_of(earlier), pages_of(later)]
+    puzzles = [pages_made_by(earlier), pages_made_by(later)]
     expect puzzles.map(pages => pages.size) == [5, 4]
     expect run_command("{earlier} --out class").exit_code == 0
     simulate(() => { _ = run_command("{later} --replace --out class") })
 
-    left = pages_in("class")
+    left = without_hidden(files_in("class"))
     expect puzzles.any(pages => left.all((name, svg) => pages.get(name) == svg))
     expect not left.has("hares-7-sheet.svg") or puzzles.has(left)
     expect run_command("{later} --replace --out class").exit_code == 0
-    expect pages_in("class") == puzzles[1]
+    expect without_hidden(files_in("class")) == puzzles[1]
   })
 }
 
@@ -151,16 +163,12 @@ test "two runs at once never mix the pages of long keys" with scenarios {
 
 test "using a seed again with other options keeps the first puzzle" with scenarios {
   with_tool(() => {
-    saved = CommandResult {
-      stdout: "For the class: hares-1-sheet.svg\nFor you: hares-1-key.svg and hares-1-solved.svg\n",
-    }
-
-    expect run_command("--seed 1") == saved
+    expect run_command("--seed 1") == announcing(1)
     earlier = read_file("hares-1-key.svg")
     ran = run_command("--seed 1 --masks 'black > white'")
     expect ran.exit_code == 3 and ran.stdout == "" and ran.stderr.contains("--replace")
     expect read_file("hares-1-key.svg") == earlier
-    expect run_command("--seed 1") == saved
+    expect run_command("--seed 1") == announcing(1)
   })
 }
 
@@ -169,7 +177,7 @@ type PageState = missing | same | altered | emptied
 test "a named seed restores its missing pages, unless any page differs" with scenarios {
   with_tool(() => {
     options = "{small} --seed 7"
-    pages = pages_of(options)
+    pages = pages_made_by(options)
     for name, svg in pages {
       match each(PageState.all) {
         :missing => {}
@@ -225,7 +233,7 @@ test "--replace saves the same pages as a run in an empty folder" with scenarios
     expect run_command("{each(small, three_page_key)} --seed 7 --out class").exit_code == 0
     later = "{each(small, "{small} --masks red,white", two_page_key)} --seed 7"
     expect run_command("{later} --replace --out class").exit_code == 0
-    expect files_in("class") == pages_of(later)
+    expect files_in("class") == pages_made_by(later)
     expect files_in("class").all((_, svg) => not svg.contains("replace"))
   })
 }
@@ -298,8 +306,6 @@ test "the key's options repeat the puzzle, with the marks around a right-to-left
   expect_repeat(each("שחור#111111>לבן#ffffff", " K = أسود  2 #111111 , white"))
 }
 
-fn printing(lines: Str) -> CommandResult { CommandResult { stdout: "{lines}\n" } }
-
 test "--proofs prints each question, its answer and every proof" with scenarios {
   expected = """
     1. Which pair of versions does Larch have? bc
@@ -346,7 +352,7 @@ test "one line takes the place of more than 20 proofs" with scenarios {
 
 test "--proofs and --mark each need a seed, and don't go together" with scenarios {
   with_tool(() => {
-    write_file("class.csv", "Name{",".repeat(12)}")
+    write_file("class.csv", headings(6))
     ran = run_command(each("--proofs", "--mark class.csv"))
     expect ran.exit_code == 2 and ran.stdout == "" and ran.stderr.contains("--seed")
     both = run_command("--seed 1 --proofs --mark class.csv")
@@ -358,7 +364,7 @@ type Saved = nothing | same_puzzle | other_puzzle | other_key | other_number | e
 
 test "marking refuses another puzzle's sheet, and never changes a file" with scenarios {
   with_tool(() => {
-    write_file("class.csv", "Name,,,,\nAl,Bc,Aster,no,\n")
+    write_file("class.csv", "{headings(2)}\nAl,Bc,Aster,no,\n")
     command = "{small} --seed 7 {each("--proofs", "--mark class.csv")}"
     expected = run_command(command)
     expect expected.exit_code == 0
@@ -374,10 +380,10 @@ test "marking refuses another puzzle's sheet, and never changes a file" with sce
       :empty_sheet => write_file("{folder}/hares-7-sheet.svg", "<svg/>")
     }
 
-    earlier = main_host().edit_disk(disk => disk.files)
+    earlier = whole_disk()
     out = if folder == "." { "" } else { "--out {folder}" }
     ran = run_command("{command} {out} {each("", "--replace")}")
-    expect main_host().edit_disk(disk => disk.files) == earlier
+    expect whole_disk() == earlier
     if saved is :other_puzzle | :empty_sheet {
       expect ran.exit_code == 3 and ran.stdout == "" and ran.stderr.contains("hares-7-sheet.svg")
     } else {
@@ -395,7 +401,7 @@ fn expect_marks(options: Str, file: Str, expected: Str) {
 
 test "--mark gives each student's score and slips, and each question's totals" with scenarios {
   file = """
-    Name,1,Coats,2,Coats,3,Coats,4,Coats,5,Coats,6,Coats
+    {headings(6)}
     Copies the key,bc,Elder and Larch,Black,Queenie and Sorrel,No,Myrtle and Pip,Bc,"Bramble, Conker and Elder",Yes,"Myrtle, Otto and Pip",Bb,"Elder, Jack, Queenie and Sorrel"
     Other proofs,cb,elder,black,Sorrel Queenie Rosie Elder Jack,n,Pip Pip,cB,Dock Elder Bramble,Y,Ned Pip,bB,Elder Myrtle Otto Pip Kestrel Queenie Sorrel
     Slips,Bc,Elder,,Queenie Sorrel,no,,Bc,Conker Dock Eldr Brambel,yes,Myrtle Jack,Bb,Jack Larch Elder
@@ -487,11 +493,11 @@ test "a number belongs to the name before it" with scenarios {
 test "a class may be empty, and a student's words can't control the screen" with scenarios {
   options = "--seed 13 --generations 6 --questions 3 --hide 10"
   with_tool(() => {
-    write_file("empty.csv", "Name,,,,,,")
+    write_file("empty.csv", headings(3))
     expect run_command("{options} --mark empty.csv")
       == printing([1, 2, 3].map(n => "Question {n}: 0 of 0 right, 0 proved").join("\n"))
 
-    write_file("class.csv", "Name,,,,,,\nAl\u{1b}[A,\u{8},,,,,")
+    write_file("class.csv", "{headings(3)}\nAl\u{1b}[A,\u{8},,,,,")
     expect run_command("{options} --mark class.csv").stdout
       .starts_with("Al\u{fffd}[A: 0 of 6\n  1. wrong: \"\u{fffd}\", not Bc\n")
   })
@@ -499,7 +505,7 @@ test "a class may be empty, and a student's words can't control the screen" with
 
 test "a spreadsheet that's bad or can't be read gets no marks at all" with scenarios {
   file = """
-    Name,1,Coats,2,Coats,3,Coats,4,Coats,5,Coats,6,Coats
+    {headings(6)}
     Desk 1,,,,,,,,,,,,
     Desk 2,bc,Elder,black,Queenie, Sorrel,,,,,,,,
     """
@@ -520,7 +526,7 @@ test "a spreadsheet that's bad or can't be read gets no marks at all" with scena
 test "a forgotten option is blamed on the sheet, and not on the spreadsheet" with scenarios {
   with_tool(() => {
     expect run_command("{small} --seed 7").exit_code == 0
-    write_file("class.csv", "Name,,,,")
+    write_file("class.csv", headings(2))
     expect run_command("--generations 3 --seed 7 --mark class.csv") == refused(
       3,
       "hares-7-sheet.svg isn't this puzzle's sheet. Give the options that made it, which are at the end of its key",
@@ -528,7 +534,7 @@ test "a forgotten option is blamed on the sheet, and not on the spreadsheet" wit
   })
 }
 
-fn last_line(folder: Str) -> Text {
+fn options_on_key(folder: Str) -> Text {
   printed_options(read_file("{folder}/hares-1-key.svg") else panic("it was saved")).trim()
 }
 
@@ -537,29 +543,26 @@ const usual_options =
 
 test "--cover hides more coats, and the key's last line makes the same pages" with scenarios {
   with_tool(() => {
-    saved =
-      printing("For the class: hares-1-sheet.svg\nFor you: hares-1-key.svg and hares-1-solved.svg")
-
-    plain = pages_of("--seed 1")
-    expect run_command("--seed 1 --cover 'Dock, Ned' --out class") == saved
+    plain = pages_made_by("--seed 1")
+    expect run_command("--seed 1 --cover 'Dock, Ned' --out class") == announcing(1)
     pages = files_in("class")
     for name in ["hares-1-sheet.svg", "hares-1-solved.svg"] {
       expect pages[name].count(">hidden<") == plain[name].count(">hidden<") + 2
     }
 
-    expect last_line("class") == "{usual_options} --cover='Dock, Ned'"
-    expect pages_of(last_line("class")) == pages
+    expect options_on_key("class") == "{usual_options} --cover='Dock, Ned'"
+    expect pages_made_by(options_on_key("class")) == pages
     for names in ["ned and DOCK Rosie,Ned", "Ned\u{a0}Dock\u{b}"] {
-      expect run_command("--seed 1 --cover '{names}' --out class") == saved
+      expect run_command("--seed 1 --cover '{names}' --out class") == announcing(1)
     }
   })
 }
 
 test "covering no new hare makes the plain puzzle" with scenarios {
   with_tool(() => {
-    plain = pages_of("--seed 1")
+    plain = pages_made_by("--seed 1")
     for names in ["", " , and ", "Rosie kestrel Rosie"] {
-      expect pages_of("--seed 1 --cover '{names}'") == plain
+      expect pages_made_by("--seed 1 --cover '{names}'") == plain
     }
   })
 }
@@ -577,7 +580,7 @@ test "a covered puzzle and the plain one don't pass for each other" with scenari
     }
 
     expect run_command("{later} --replace --out class").exit_code == 0
-    expect files_in("class") == pages_of(later)
+    expect files_in("class") == pages_made_by(later)
   })
 }
 
@@ -636,7 +639,7 @@ test "covering can leave few enough proofs to list" with scenarios {
 
 test "--mark ignores a covered hare, like any that's hidden" with scenarios {
   file = """
-    Name,1,Coats,2,Coats,3,Coats,4,Coats,5,Coats,6,Coats
+    {headings(6)}
     Copies the key,bc,Elder and Larch,Black,Queenie and Sorrel,No,Myrtle and Pip,Bc,"Bramble, Conker and Elder",Yes,"Myrtle, Otto and Pip",Bb,"Elder, Jack, Queenie and Sorrel"
     Names covered hares,bc,Elder Dock Ned Jack,black,Queenie Sorrel,no,Pip,Bc,Bramble Dock Elder,yes,Ned Pip,Bb,Elder Larch Queenie Sorrel
     """
@@ -665,29 +668,28 @@ test "--cover needs a seed, even if it names nobody" with scenarios {
 }
 
 test "a wrong name or a coat that's needed is refused, and no file changes" with scenarios {
+  unsettled = "the coats that are left don't settle question 4, about Aster. Cover fewer hares. Without --cover, --proofs lists the relatives that settle it"
   (names, message) = each(
     ("Dock, Nedd", "no such hare: \"Nedd\""),
     ("Elder, dOCK 2, Nedd", "no such hare: \"dOCK 2\""),
-    (
-      each("Dock, Conker", "Conker, Dock"),
-      "the coats that are left don't settle question 4, about Aster. Cover fewer hares. Without --cover, --proofs lists the relatives that settle it",
-    ),
+    ("Dock, Conker", unsettled),
+    ("Conker, Dock", unsettled),
   )
 
   with_tool(() => {
     expect run_command("--seed 1").exit_code == 0
-    write_file("class.csv", "Name{",".repeat(12)}")
-    earlier = main_host().edit_disk(disk => disk.files)
+    write_file("class.csv", headings(6))
+    earlier = whole_disk()
     for job in ["--replace", "--out new", "--proofs", "--mark class.csv"] {
       expect run_command("--seed 1 --cover '{names}' {job}") == refused(2, "--cover: {message}")
-      expect main_host().edit_disk(disk => disk.files) == earlier
+      expect whole_disk() == earlier
     }
   })
 }
 
 test "one full stop is ignored after an answer or a list, but not after a name" with scenarios {
   file = """
-    Name,1,Coats,2,Coats,3,Coats,4,Coats,5,Coats,6,Coats
+    {headings(6)}
     Copies the key,bc.,Elder and Larch.,Black.,Queenie and Sorrel.,No.,Myrtle and Pip.,Bc.,"Bramble, Conker and Elder.",Yes.,"Myrtle, Otto and Pip.",Bb.,"Elder, Jack, Queenie and Sorrel."
     Desk no.,bb.,Elder.,.,Queenie Sorrel,n.,Pip .,Bc,Bramble Dock Eldr.,yes..,Ned Pip,bB.,.
     """
@@ -713,7 +715,8 @@ test "one full stop is ignored after an answer or a list, but not after a name" 
 
 test "one full stop is ignored after --cover" with scenarios {
   with_tool(() => {
-    expect pages_of("--seed 1 --cover 'Dock, Ned. '") == pages_of("--seed 1 --cover 'Dock, Ned'")
+    expect pages_made_by("--seed 1 --cover 'Dock, Ned. '")
+      == pages_made_by("--seed 1 --cover 'Dock, Ned'")
     expect run_command("--seed 1 --cover Ned..") == refused(2, "--cover: no such hare: \"Ned.\"")
   })
 }
@@ -721,16 +724,9 @@ test "one full stop is ignored after --cover" with scenarios {
 const turkish = "--masks 'siyah#111111 > gri#888888 > beyaz#ffffff'"
 const greek = "--masks 'μαύρο#111111 > καφέ#884422 > λευκό#ffffff'"
 
-test "a coat in Turkish capitals is right" with scenarios {
-  with_tool(() => {
-    write_file("class.csv", "Name{",".repeat(12)}\nAda,,,SİYAH,Queenie Sorrel,,,,,,,,")
-    expect run_command("--seed 1 {turkish} --mark class.csv").stdout.starts_with("Ada: 2 of 12\n")
-  })
-}
-
 test "a coat in Greek capitals is right" with scenarios {
   file = """
-    Name,1,Coats,2,Coats,3,Coats
+    {headings(3)}
     Capitals,ab,Ned,ΜΑΥΡΟ,Gilly Jack,Ab,Kestrel Larch Myrtle
     Copies the key,ab.,Ned and Ulric.,Μαύρο.,Gilly and Jack.,Ab.,"Kestrel, Larch and Myrtle."
     Slips,ab,Ned,ΚΑΦΕ,Gilly Jack,Ab,Kestrel Larch Myrtle
@@ -760,7 +756,7 @@ test "coats that a student's answer can't tell apart are refused" with scenarios
 
 test "a pair may be in words or have a slash, and & separates hares" with scenarios {
   file = """
-    Name,1,Coats,2,Coats,3,Coats,4,Coats,5,Coats,6,Coats
+    {headings(6)}
     In words,brown and cream,Elder,black,Queenie & Sorrel,no,Pip,Cream-and-Black.,"Bramble, Dock & Elder",yes,Ned&Pip,b/B,Elder Jack Queenie Sorrel
     Slips,B/c,Elder,black and black,Queenie Sorrel,no,Pip,black,Bramble Dock Elder,yes,Ned & Pipp,black and cream,Elder Jack Queenie Sorrel
     """
@@ -784,9 +780,9 @@ test "a pair may be in words or have a slash, and & separates hares" with scenar
   expect_marks("--seed 1", file, expected)
 }
 
-test "a pair may be in Turkish capitals, but the case of its letters matters" with scenarios {
+test "a coat or a pair may be in Turkish capitals, but the case of letters matters" with scenarios {
   file = """
-    Name,1,Coats,2,Coats,3,Coats,4,Coats,5,Coats,6,Coats
+    {headings(6)}
     Capitals,GRİ AND BEYAZ,Elder,SİYAH,Queenie Sorrel,NO,Pip,S/b,Bramble Dock Elder,YES,Ned Pip,gri and SIYAH,Elder Jack Queenie Sorrel
     Slips,GB,Elder,GRİ,Queenie Sorrel,no,Pip,Sb,Bramble Dock Elder,yes,Ned Pip,Sg,Elder Jack Queenie Sorrel
     """
@@ -809,7 +805,7 @@ test "a pair may be in Turkish capitals, but the case of its letters matters" wi
 
 test "a pair may be in Greek capitals, and needs both names" with scenarios {
   file = """
-    Name,1,Coats,2,Coats,3,Coats
+    {headings(3)}
     Capitals,ΛΕΥΚΟ and ΛΕΥΚΟ,Clover Finch,yes,Clover Finch,ΚΑΦΕ AND ΛΕΥΚΟ,Aster Clover Daisy
     Slips,λευκό,Clover Finch,yes,Clover Finch,ΜΑΥΡΟ and ΚΑΦΕ,Aster Clover Daisy
     """
@@ -840,7 +836,7 @@ test "the marks around a copied name are neither judged nor quoted back" with sc
   options = "--seed 1 --masks 'שחור#111111 > חום#884422 > לבן#ffffff'"
   with_tool(() => {
     rows = ["שחור", "לבן"].map(name => "Al,,,\u{2067}{name}\u{2069}.,Queenie Sorrel,,,,,,,,")
-    write_file("class.csv", "Name{",".repeat(12)}\n{rows.join("\n")}")
+    write_file("class.csv", "{headings(6)}\n{rows.join("\n")}")
     printed = run_command("{options} --mark class.csv").stdout
     expect printed.starts_with("Al: 2 of 12\n")
       and printed.contains("2. wrong: \"לבן\", not שחור\n")
@@ -876,7 +872,7 @@ test "--proofs uses the teacher's own names and letters" with scenarios {
 
 test "--mark goes by the new key once a cited coat is covered" with scenarios {
   file = """
-    Name,1,Coats,2,Coats,3,Coats,4,Coats,5,Coats,6,Coats
+    {headings(6)}
     New key,bc,Elder,black,Queenie Sorrel,no,Pip,Bc,"Bramble, Dock and Elder",yes,Ned Pip,Bb,Elder Jack Queenie Sorrel
     Old key,bc,Elder,black,Queenie Sorrel,no,Pip,Bc,"Bramble, Conker and Elder",yes,Ned Pip,Bb,Elder Jack Queenie Sorrel
     Too many,bc,Elder,black,Queenie Sorrel,no,Pip,Bc,Bramble Dock Elder Jack Larch Pip,yes,Ned Pip,Bb,Elder Jack Queenie Sorrel
@@ -901,7 +897,7 @@ test "--mark goes by the new key once a cited coat is covered" with scenarios {
 
 test "right-to-left names may be copied from the key as a coat or a pair" with scenarios {
   file = """
-    Name,1,Coats,2,Coats,3,Coats,4,Coats,5,Coats,6,Coats
+    {headings(6)}
     Copies the key,ab.,Elder and Larch.,\u{2067}שחור\u{2069}.,Queenie and Sorrel.,No.,Pip,\u{2067}לבן\u{2069} and \u{2067}שחור\u{2069},Bramble Dock Elder,Yes.,Ned Pip,Aa.,Elder Jack Queenie Sorrel
     Slips,ab,Elder,\u{2067}לבן\u{2069}.,Queenie Sorrel,no,Pip,Ab,Bramble Dock Elder,yes,Ned Pip,Aa,Elder Jack Queenie Sorrel
     """
@@ -923,7 +919,7 @@ test "right-to-left names may be copied from the key as a coat or a pair" with s
 
 test "the ring of å is an accent, but the stroke of ø is part of the letter" with scenarios {
   file = """
-    Name,1,Coats,2,Coats,3,Coats,4,Coats,5,Coats,6,Coats
+    {headings(6)}
     Danish keys,blå and hvid,Elder,RØD,Queenie Sorrel,no,Pip,R/h,Bramble Dock Elder,yes,Ned Pip,RØD AND BLÅ,Elder Jack Queenie Sorrel
     English keys,bla and hvid,Elder,rod,Queenie Sorrel,no,Pip,Rh,Bramble Dock Elder,yes,Ned Pip,rod and bla,Elder Jack Queenie Sorrel
     """
