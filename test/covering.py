@@ -6,9 +6,9 @@ import os
 import pathlib
 import random
 import shlex
-import subprocess
 
 import genes
+import program
 import reasons
 import student
 from reading import prose
@@ -44,13 +44,13 @@ def check(gene, seed, options):
 
     pages = saved_pages()
     too_many = [*covered, needed]
-    ran = subprocess.run(student.command(gene, seed, options, too_many), capture_output=True, text=True)
+    ran = program.attempt(*program.puzzle_args(gene.rules, seed, options), *student.cover_args(too_many), "--replace")
     assert (ran.returncode, ran.stdout) == (2, "") and saved_pages() == pages
     assert f"question {first_unsettled(plain, questions, too_many)}," in ran.stderr, ran.stderr
 
     remove_pages()
     again = shlex.split(prose(line).removeprefix("To make this puzzle again: "))
-    subprocess.run([os.environ["PROGRAM"], *again], check=True, stdout=subprocess.DEVNULL)
+    program.run(*again)
     assert saved_pages() == pages
     remove_pages()
 

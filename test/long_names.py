@@ -2,12 +2,9 @@
 """However long a version's name is, every page can be read and the key is split as it should be."""
 import collections
 import itertools
-import os
-import re
-import subprocess
-import xml.etree.ElementTree as ElementTree
 
 import paper
+import program
 import readable
 from reading import SVG
 
@@ -24,10 +21,7 @@ cases.append((27, ("moonlit" * 14, "black > brown > cream > {}#c8d0ff", "--gener
 seen = collections.Counter()
 for seed, (name, rules, options) in cases:
     print(seed, name[:40], len(name), rules, options)
-    printed = subprocess.check_output(
-        [os.environ["PROGRAM"], "--masks", rules.format(name), "--seed", str(seed), "--replace", *options.split()],
-        text=True)
-    sheet, *key, solved = (ElementTree.parse(each).getroot() for each in re.findall(r"hares\S+svg", printed))
+    sheet, *key, solved = program.parse_pages(program.save(*program.puzzle_args(rules.format(name), seed, options)))
     for page in sheet, *key, solved:
         readable.check(page)
     paper.check_key(key, seed)

@@ -2,16 +2,15 @@
 """Checks how Chromium draws names that are written from right to left, and that they can be copied."""
 import csv
 import itertools
-import os
 import pathlib
 import re
 import shlex
-import subprocess
 import unicodedata
 import xml.etree.ElementTree as ElementTree
 
 import browser
 import genes
+import program
 import student
 
 NAMES = [
@@ -27,18 +26,10 @@ NAMES = [
 RULES = ["{0} > {1}, {2} > {1}", "{0} > {1} > {2}", "{0},K={1},{2}"]
 
 
-def run(*args):
-    return subprocess.check_output([os.environ["PROGRAM"], *args], encoding="utf-8")
-
-
-def save(*args):
-    return re.findall(r"hares\S+svg", run(*args, "--replace"))
-
-
 def check_masking_sentences():
     black, white, brown = "שחור", "לבן", "חום"
     sheet, key, _ = browser.open_pages(
-        save("--seed", "1", "--masks", f"{black}#111111 > {white}#ffffff, {brown}#884422 > {white}"))
+        program.save("--seed", "1", "--masks", f"{black}#111111 > {white}#ffffff, {brown}#884422 > {white}"))
     for page in sheet, key:
         seen = " ".join(map(browser.from_the_left, page["rows"]))
         for name, meaning in (black, "black"), (white, "white"), (brown, "brown"):
@@ -76,7 +67,7 @@ def check_copies(key, files):
     paragraphs = [each for page in key for each in page["paragraphs"]]
     saved = [pathlib.Path(name).read_bytes() for name in files]
     again = shlex.split(paragraphs[-1].removeprefix("To make this puzzle again: "))
-    assert [pathlib.Path(name).read_bytes() for name in save(*again)] == saved
+    assert [pathlib.Path(name).read_bytes() for name in program.save(*again)] == saved
 
     verdicts = [found.groups() for each in paragraphs
                 if (found := re.fullmatch(r"([^.]+\.) Settled by the coats? of ([^.]+\.)", " ".join(each.split())))]
@@ -84,15 +75,15 @@ def check_copies(key, files):
     with open("class.csv", "w", newline="", encoding="utf-8") as file:
         csv.writer(file).writerows(
             [["Name", *cells], ["With", *cells], ["Without", *(cell.removesuffix(".") for cell in cells)]])
-    assert run(*again, "--mark", "class.csv").startswith("With: 12 of 12\nWithout: 12 of 12\n")
-    proofs = run(*again, "--proofs")
+    assert program.run(*again, "--mark", "class.csv").startswith("With: 12 of 12\nWithout: 12 of 12\n")
+    proofs = program.run(*again, "--proofs")
     assert visible(proofs) == proofs
 
 
 def check(names, rules, seed):
     gene = genes.Gene(rules.format(*(f"{name}#{color * 6}" for name, color in zip(names, "18e"))))
     print(ascii(gene.rules), seed)
-    files = save(f"--masks={gene.rules}", "--seed", str(seed))
+    files = program.save(*program.puzzle_args(gene.rules, seed))
     if " and " not in gene.rules:  # The student takes each "and" to part two names.
         student.read_sheet(ElementTree.fromstring(visible(pathlib.Path(files[0]).read_text("utf-8"))), gene)
     pages = browser.open_pages(files)

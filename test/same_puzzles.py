@@ -4,12 +4,8 @@
 A teacher may have handed out its sheet, and need its key again. Only the words count, not the layout.
 """
 import hashlib
-import os
-import re
-import subprocess
-import tempfile
-import xml.etree.ElementTree as ElementTree
 
+import program
 from reading import SVG, prose
 
 # These are from before keys were split. Don't change them to suit the program.
@@ -23,9 +19,7 @@ DIGESTS = {
 
 
 def digest(options):
-    with tempfile.TemporaryDirectory(dir=".") as folder:
-        printed = subprocess.check_output([os.environ["PROGRAM"], *options.split()], cwd=folder, text=True)
-        pages = [ElementTree.parse(f"{folder}/{name}") for name in re.findall(r"hares\S+svg", printed)]
+    pages = program.parse_pages(program.save(*options.split()))
     words = " ".join(prose(section) for page in pages for section in page.findall(SVG + "g"))
     return hashlib.sha256(words.encode()).hexdigest()[:16]
 

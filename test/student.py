@@ -3,13 +3,12 @@
 import functools
 import glob
 import itertools
-import os
 import re
-import subprocess
 import xml.etree.ElementTree as ElementTree
 
 import genes
 import paper
+import program
 import readable
 import reasons
 from reading import SVG, capitalized, fur_colors, items, position, prose, read_litters, role
@@ -275,18 +274,16 @@ def read_sheet(sheet, gene):
     return sentences, letters, chart, questions
 
 
-def command(gene, seed, options, covered=()):
-    return [os.environ["PROGRAM"], "--masks", gene.rules, "--seed", str(seed), "--replace", *options.split(),
-            *(["--cover", " ".join(covered)] if covered else [])]
+def cover_args(covered):
+    return ["--cover", " ".join(covered)] if covered else []
 
 
 def check(gene, seed, options, covered=()):
     """Returns the chart, the questions, the key's answers and its last line."""
     print(gene.rules, seed, options, *covered)
-    printed = subprocess.check_output(command(gene, seed, options, covered), text=True)
-    names = re.findall(r"hares\S+svg", printed)
+    names = program.save(*program.puzzle_args(gene.rules, seed, options), *cover_args(covered))
     assert sorted(names) == sorted(glob.glob(f"hares-{seed}-*"))
-    sheet, *key, solved = (ElementTree.parse(name).getroot() for name in names)
+    sheet, *key, solved = program.parse_pages(names)
     for page in sheet, *key, solved:
         readable.check(page)
 

@@ -6,19 +6,14 @@ import itertools
 import os
 import random
 import re
-import subprocess
 import time
-import xml.etree.ElementTree as ElementTree
 
 import genes
+import program
 import student
 from reading import items, prose
 
 seen = collections.Counter()
-
-
-def run(*args):
-    return subprocess.check_output([os.environ["PROGRAM"], *args], text=True)
 
 
 def listed(words, conjunction):
@@ -102,7 +97,7 @@ def check_proofs(args, questions, proofs):
         expected.append(f"{question.number}. {question.words} {question.answer}")
         expected += ["  More than 20 proofs. Use --mark."] if len(found) > 20 else [
             f"  {listed(proof, 'and')}" for proof in found]
-    assert run(*args, "--proofs").splitlines() == expected, expected
+    assert program.run(*args, "--proofs").splitlines() == expected, expected
 
 
 def check_marks(args, questions, proofs, students):
@@ -122,19 +117,20 @@ def check_marks(args, questions, proofs, students):
         expected.append(f"Question {number}: {students - scores.count(0)} of {students} right, {scores.count(2)} proved")
 
     start = time.monotonic()
-    assert run(*args, "--mark", "class.csv").splitlines() == expected, expected
+    assert program.run(*args, "--mark", "class.csv").splitlines() == expected, expected
     assert time.monotonic() - start < 10
 
 
 def check(rules, seed, options="", students=12):
     print(rules, seed, options)
-    args = ["--masks", rules, "--seed", str(seed), "--replace", *options.split()]
-    sheet, *key, _ = (ElementTree.parse(name).getroot() for name in re.findall(r"hares\S+svg", run(*args)))
+    args = program.puzzle_args(rules, seed, options)
+    sheet, *key, _ = program.parse_pages(program.save(*args))
     _, _, chart, asked = student.read_sheet(sheet, genes.Gene(rules))
     verdicts = re.findall(r"\? ([^.?]+)\. Settled by the coats? of ([^.]+)\.", " ".join(map(prose, key)))
     questions = [Question(chart, number, words, *verdict)
                  for number, (words, verdict) in enumerate(zip(asked, verdicts, strict=True), 1)]
     proofs = [question.proofs() for question in questions]
+    args.append("--replace")  # It has no effect on these.
     check_proofs(args, questions, proofs)
     check_marks([*args, "--out", "not/there"], questions, proofs, students)
     assert not os.path.exists("not")
