@@ -1,5 +1,5 @@
 #!/usr/bin/env python3
-"""Covers as many coats as student.py's solver says can be spared, and then one too many."""
+"""Covers as many coats as charts.py's solver says can be spared, and then one too many."""
 import glob
 import itertools
 import os
@@ -8,9 +8,9 @@ import random
 import shlex
 
 import genes
+import pages
 import program
 import reasons
-import student
 from reading import prose
 
 
@@ -26,7 +26,7 @@ def first_unsettled(chart, questions, covered):
 
 
 def check(gene, seed, options):
-    plain, questions, plain_entries, plain_line = student.check(gene, seed, options)
+    plain, questions, plain_entries, plain_line = pages.check(gene, seed, options)
     covered, needed = [], None
     for name in random.Random(seed).sample(list(plain.coats), len(plain.coats)):
         if first_unsettled(plain, questions, [*covered, name]):
@@ -34,7 +34,7 @@ def check(gene, seed, options):
         else:
             covered.append(name)
 
-    chart, asked, entries, line = student.check(gene, seed, options, covered)
+    chart, asked, entries, line = pages.check(gene, seed, options, covered)
     assert (asked, chart.badges, chart.litters, chart.sexes) == (questions, plain.badges, plain.litters, plain.sexes)
     assert chart.coats == {name: coat for name, coat in plain.coats.items() if name not in covered}
     for entry, earlier in zip(entries, plain_entries, strict=True):
@@ -42,16 +42,16 @@ def check(gene, seed, options):
     in_order = ", ".join(name for name in plain.coats if name in covered)
     assert prose(line) == prose(plain_line) + (f" --cover='{in_order}'" if covered else "")
 
-    pages = saved_pages()
+    saved = saved_pages()
     too_many = [*covered, needed]
-    ran = program.attempt(*program.puzzle_args(gene.rules, seed, options), *student.cover_args(too_many), "--replace")
-    assert (ran.returncode, ran.stdout) == (2, "") and saved_pages() == pages
+    ran = program.attempt(*program.puzzle_args(gene.rules, seed, options), *pages.cover_args(too_many), "--replace")
+    assert (ran.returncode, ran.stdout) == (2, "") and saved_pages() == saved
     assert f"question {first_unsettled(plain, questions, too_many)}," in ran.stderr, ran.stderr
 
     remove_pages()
     again = shlex.split(prose(line).removeprefix("To make this puzzle again: "))
     program.run(*again)
-    assert saved_pages() == pages
+    assert saved_pages() == saved
     remove_pages()
 
 

@@ -1,4 +1,4 @@
-"""The genes that student.py asks for, and what a teacher means by each."""
+"""The genes that the scripts ask for, and what a teacher means by each."""
 import itertools
 import random
 

@@ -10,7 +10,7 @@ LETTERS = r"(\w(?:(?:, | or )\w)*)"
 ROLE = "(mother|father)"
 WORDS = {"mother": {"she", "her", "daughter"}, "father": {"he", "his", "son"}}
 
-# Each kind of reason, by the method that checks it.
+# Each kind of reason, by the method that checks it, whose arguments are the pattern's groups.
 REASONS = {
     "coat": NAME + r" is ([^.,]+)",
     "from_parent": rf"{NAME}'s {ROLE}, {NAME}, can only pass on {LETTERS}",
@@ -19,12 +19,13 @@ REASONS = {
     "from_young": rf"{NAME} must have passed {LETTERS} to (her|his) (daughter|son) {NAME}",
     "from_young_and_mate": rf"{NAME}'s {ROLE}, {NAME}, can only pass on {LETTERS}, "
                            rf"so \1 got {LETTERS} from (her|his) {ROLE}, {NAME}",
+    # This one doesn't say which hare it's about, so it looks ahead to the outcome for that.
+    "from_litter": rf"Try each pair that {NAME} could have with each that {NAME} could have, "
+                   r"and keep just the matches that could give (both|all of) ([^.]+)"
+                   rf"(?=\. (?:So|That leaves [^.]+ for) {NAME})",
 }
 
-# Only a covered puzzle may need this one.
-FROM_LITTER = (rf"Try each pair that {NAME} could have with each that {NAME} could have, "
-               r"and keep just the matches that could give (both|all of) ([^.]+)")
-
+# What follows each reason: the pairs that are left for one hare.
 OUTCOME = (r"(?:(?:, so|\. So) (?P<who>s?he|[A-Z][a-z]+(?: \d+)?) (?P<verb>is|has a copy of) (?P<list>[^.]+)"
            r"|\. That leaves (?P<left>[^.]+) for (?P<whom>[^.]+))\. ?")
 
@@ -42,10 +43,10 @@ class Reader:
 
     def follow(self, words):
         """Reads all the steps, and returns the words after them."""
-        for kind, pattern in [*REASONS.items(), ("from_litter", FROM_LITTER)]:
+        for kind, pattern in REASONS.items():
             if step := re.match(pattern + OUTCOME, words):
-                member = [step["who"] or step["whom"]] if kind == "from_litter" else []
-                hare, pairs = getattr(self, kind)(*step.groups()[:-5], *member)
+                reason = step.groups()[:re.compile(pattern).groups]  # The rest are OUTCOME's.
+                hare, pairs = getattr(self, kind)(*reason)
                 assert self.known[hare] - pairs, f"an idle step: {step[0]}"
                 self.known[hare] &= pairs
                 assert self.refers_to(step["who"] or step["whom"], hare), step[0]

@@ -9,9 +9,9 @@ import unicodedata
 import xml.etree.ElementTree as ElementTree
 
 import browser
+import charts
 import genes
 import program
-import student
 
 NAMES = [
     ["שחור", "לבן", "חום"],
@@ -84,8 +84,8 @@ def check(names, rules, seed):
     gene = genes.Gene(rules.format(*(f"{name}#{color * 6}" for name, color in zip(names, "18e"))))
     print(ascii(gene.rules), seed)
     files = program.save(*program.puzzle_args(gene.rules, seed))
-    if " and " not in gene.rules:  # The student takes each "and" to part two names.
-        student.read_sheet(ElementTree.fromstring(visible(pathlib.Path(files[0]).read_text("utf-8"))), gene)
+    if " and " not in gene.rules:  # charts.py takes each "and" to part two names.
+        charts.read_sheet(ElementTree.fromstring(visible(pathlib.Path(files[0]).read_text("utf-8"))), gene)
     pages = browser.open_pages(files)
     for page in pages:
         check_order(page, names)

@@ -1,5 +1,5 @@
 #!/usr/bin/env python3
-"""Works out --proofs and --mark from the saved pages, by student.py's solver, and compares them."""
+"""Works out --proofs and --mark from the saved pages, by charts.py's solver, and compares them."""
 import collections
 import csv
 import itertools
@@ -8,9 +8,9 @@ import random
 import re
 import time
 
+import charts
 import genes
 import program
-import student
 from reading import items, prose
 
 seen = collections.Counter()
@@ -125,7 +125,7 @@ def check(rules, seed, options="", students=12):
     print(rules, seed, options)
     args = program.puzzle_args(rules, seed, options)
     sheet, *key, _ = program.parse_pages(program.save(*args))
-    _, _, chart, asked = student.read_sheet(sheet, genes.Gene(rules))
+    _, _, chart, asked = charts.read_sheet(sheet, genes.Gene(rules))
     verdicts = re.findall(r"\? ([^.?]+)\. Settled by the coats? of ([^.]+)\.", " ".join(map(prose, key)))
     questions = [Question(chart, number, words, *verdict)
                  for number, (words, verdict) in enumerate(zip(asked, verdicts, strict=True), 1)]
