@@ -53,7 +53,7 @@ fn add_proofs(
     if is_within(required, coats)
         and is_within(coats, allowed)
         and settles(chart, solution, coats) {
-      is_covered(found, coats)
+      includes_a_proof(found, coats)
     }
   }
 
@@ -65,7 +65,7 @@ fn add_proofs(
       if is_within(required, coats)
           and is_within(coats, allowed)
           and settles(chart, solution, coats) {
-        is_covered(found, coats) or is_within(optional[..at], coats)
+        includes_a_proof(found, coats) or is_within(optional[..at], coats)
       }
     }
 
@@ -139,6 +139,6 @@ spec fn are_candidates(chart: Chart, solution: Solution, coats: [HareId]) -> Boo
 }
 
 // The coats include a proof that has been found.
-spec fn is_covered(found: [Proof], coats: [HareId]) -> Bool {
+spec fn includes_a_proof(found: [Proof], coats: [HareId]) -> Bool {
   any each in found { is_within(each, coats) }
 }

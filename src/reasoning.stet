@@ -4,7 +4,7 @@ import ./chart { Chart, is_inherited, is_inherited_by, matches_coat }
 import ./family { Couple, Family, HareId, Litter, Sex }
 import ./gene { Gene, Pair, Version }
 import ./question { Answer, Question, is_answer }
-import ./solver { covers }
+import ./solver { includes_history }
 
 pub type Move =
   | coat(HareId)                                     // The hare's pair has to give its coat.
@@ -31,7 +31,9 @@ pub fn solution_by(chart: Chart, question: Question, moves: [Move]) -> Solution?
   var known = nothing_known(chart), clues = List<HareId>(), steps = List<Step>()
   for move in moves {
     invariant every history: List<Pair> {
-      if fits_clues(chart, clues, history) { covers(known, history) and hold_in(steps, history) }
+      if fits_clues(chart, clues, history) {
+        includes_history(known, history) and hold_in(steps, history)
+      }
     }
 
     step = make_move(chart, known, move)
@@ -48,7 +50,7 @@ pub fn solution_by(chart: Chart, question: Question, moves: [Move]) -> Solution?
 pub fn nothing_known(chart: Chart) -> List<List<Pair>> {
   claim result.size == chart.coats.size
   claim every history: List<Pair> {
-    if is_inherited(chart.gene, chart.family, history) { covers(result, history) }
+    if is_inherited(chart.gene, chart.family, history) { includes_history(result, history) }
   }
 
   List.filled(chart.coats.size, chart.gene.pairs())
@@ -60,7 +62,7 @@ pub fn make_move(chart: Chart, known: [List<Pair>], move: Move) -> Step {
   claim if move is :coat(id) { id < chart.coats.size and chart.coats[id] is not none }
   claim every history: List<Pair> {
     if is_inherited(chart.gene, chart.family, history)
-        and covers(known, history)
+        and includes_history(known, history)
         and (move is not :coat(_) or matches_coat(chart, history, result.hare)) {
       result.left.has(history[result.hare])
     }

@@ -13,7 +13,7 @@ pub fn possible_pairs(chart: Chart) -> List<List<Pair>> {
 
   // Nothing that's possible is ruled out, however unlikely it is.
   claim every history: List<Pair> {
-    if fits(chart, history) { covers(result, history) }
+    if fits(chart, history) { includes_history(result, history) }
   }
 
   // Nothing that's impossible is left in.
@@ -100,7 +100,7 @@ fn suiting_litter(
   }
 
   claim every history: List<Pair> {
-    if fits(chart, history) and covers(options, history) { result.has(history[member]) }
+    if fits(chart, history) and includes_history(options, history) { result.has(history[member]) }
   }
 
   options[member].filter(pair => has_parents_for(litter, options, member, pair))
@@ -119,14 +119,14 @@ pub fn suiting_young(
   )
 
   claim every history: List<Pair> {
-    if is_inherited(chart.gene, chart.family, history) and covers(options, history) {
+    if is_inherited(chart.gene, chart.family, history) and includes_history(options, history) {
       result.has(history[member])
     }
   }
 
   // A history's own mother and father are a match that suits it.
   prove every history: List<Pair> {
-    if is_inherited(chart.gene, chart.family, history) and covers(options, history) {
+    if is_inherited(chart.gene, chart.family, history) and includes_history(options, history) {
       suits(
         litter,
         options,
@@ -184,7 +184,7 @@ inline fn has_parents_for(
 }
 
 // Each hare's pair in the history is among its options.
-pub spec fn covers(options: [List<Pair>], history: [Pair]) -> Bool {
+pub spec fn includes_history(options: [List<Pair>], history: [Pair]) -> Bool {
   options.size == history.size and every id in 0..history.size { options[id].has(history[id]) }
 }
 

@@ -6,7 +6,7 @@ part of solver
 // Every option gives its hare's coat, and no pair that a history uses is missing.
 spec fn is_sound_for(chart: Chart, options: [List<Pair>]) -> Bool {
   options.size == chart.coats.size and give_coats(chart, options) and every history: List<Pair> {
-    if fits(chart, history) { covers(options, history) }
+    if fits(chart, history) { includes_history(options, history) }
   }
 }
 
