@@ -1,6 +1,6 @@
 // What a student sees, and what it means for a family history to be consistent with it. A history
 // is a list that has each hare's pair.
-import ./family { Family, HareId }
+import ./family { Family, HareId, is_in_order }
 import ./gene { Coat, Gene, Pair, gives_coat, has_one_from_each }
 
 // A hidden coat is none. A chart doesn't hold the history that was bred, so nothing that's worked
@@ -13,6 +13,8 @@ pub fn Chart.shown_among(self, named: [HareId]) -> List<HareId> {
   claim every id: HareId {
     result.has(id) == (named.has(id) and id < @coats.size and @coats[id] is not none)
   }
+
+  claim is_in_order(result)
 
   @family.ids().filter(id => named.has(id) and @coats[id] is not none)
 }

@@ -1,10 +1,8 @@
 // Finds a question's proofs: the sets of shown coats that settle it with none to spare.
 import ./chart { Chart }
-import ./family { HareId }
+import ./family { HareId, is_in_order }
 import ./reasoning { Solution }
-import ./settling {
-  counted, counts, is_in_order, is_settled_by, is_within, order_is_unique, settles, without,
-}
+import ./settling { counted, counts, is_settled_by, is_within, order_is_unique, settles, without }
 
 // The hares are in the key's order.
 pub type Proof = List<HareId>

@@ -76,6 +76,12 @@ pub fn Couple.parent(self, sex: Sex) -> HareId {
 
 pub fn Litter.members(self) -> List<HareId> { [@parents.mother, @parents.father] + @young }
 
+// It has at least one young hare, and they all have its parents. Other young may be left out.
+pub fn Litter.is_part_of(self, family: Family) -> Bool {
+  @young.size > 0
+    and @young.all(id => id < family.hares.size and family.hares[id].parents == some(@parents))
+}
+
 pub fn Family.new(founder: Sex) -> Family {
   Family { hares: [Hare { sex: founder, generation: 0, parents: none }] }
 }
@@ -136,6 +142,13 @@ pub fn Family.name(self, id: HareId) -> Text {
   names = if @hares[id].sex is :doe { doe_names } else { buck_names }
   name = names[id % names.size]
   if id < names.size { name } else { "{name} {id / names.size + 1}" }
+}
+
+// They're in the key's order, with no repeat.
+pub spec fn is_in_order(ids: [HareId]) -> Bool {
+  every later in 0..ids.size {
+    every earlier in 0..later { ids[earlier] < ids[later] }
+  }
 }
 
 pub spec fn has_litter(family: Family, id: Int) -> Bool {

@@ -58,6 +58,7 @@ pub fn nothing_known(chart: Chart) -> List<List<Pair>> {
 
 // `known` has the pairs that remain for each hare so far.
 pub fn make_move(chart: Chart, known: [List<Pair>], move: Move) -> Step {
+  require known.size == chart.coats.size
   claim result.hare < known.size
   claim if move is :coat(id) { id < chart.coats.size and chart.coats[id] is not none }
   claim every history: List<Pair> {
@@ -69,6 +70,7 @@ pub fn make_move(chart: Chart, known: [List<Pair>], move: Move) -> Step {
   }
 
   hare = move.subject(chart.family)
+  if hare >= known.size { panic("a move names a hare of the family") }
   left = match move {
     :coat(_) => {
       coat = chart.coats[hare] else panic("only a coat that's shown is used as a clue")
@@ -93,7 +95,11 @@ pub fn make_move(chart: Chart, known: [List<Pair>], move: Move) -> Step {
       from_mate = passable(chart.gene, known[mate])
       having_one_of(known[hare], other_copies(chart.gene, known[young], from_mate))
     }
-    :from_litter(_, young) => solver.suiting_young(chart, young.litter(chart.family), known, hare)
+    :from_litter(_, young) => {
+      litter = young.litter(chart.family)
+      if not litter.is_part_of(chart.family) { panic("only the young of one litter are weighed") }
+      solver.suited_options(chart, litter, known, hare)
+    }
   }
 
   Step { move, hare, left }

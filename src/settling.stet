@@ -1,7 +1,7 @@
 // Decides whether some coats settle a question, however long the reasoning would be. The asked
 // hare's own coat is always given, if it's shown.
 import ./chart { Chart, fits, matches_coat }
-import ./family { HareId }
+import ./family { HareId, is_in_order }
 import ./gene { Coat, Pair }
 import ./question { Answer, Question, is_answer }
 import ./reasoning { Solution, fits_clues, is_right_in }
@@ -32,8 +32,7 @@ pub fn counted(chart: Chart, asked: Question, named: [HareId]) -> List<HareId> {
 
   claim is_in_order(result)
 
-  chart.family.ids()
-    .filter(id => named.has(id) and id != asked.hare and chart.coats[id] is not none)
+  without(chart.shown_among(named), [asked.hare])
 }
 
 pub fn without(coats: [HareId], left_out: [HareId]) -> List<HareId> {
@@ -89,13 +88,6 @@ pub spec fn fits_given(chart: Chart, asked: Question, coats: [HareId], history: 
 // The hare's coat is shown, and isn't the asked hare's own.
 pub spec fn counts(chart: Chart, asked: Question, id: HareId) -> Bool {
   id < chart.coats.size and chart.coats[id] is not none and id != asked.hare
-}
-
-// They're in the key's order, with no repeat.
-pub spec fn is_in_order(coats: [HareId]) -> Bool {
-  every later in 0..coats.size {
-    every earlier in 0..later { coats[earlier] < coats[later] }
-  }
 }
 
 pub spec fn is_within(coats: [HareId], others: [HareId]) -> Bool {

@@ -77,20 +77,22 @@ fn narrow(chart: Chart, litter: Litter, edit options: [List<Pair>]) {
     invariant every done in 0..at { suits_member(litter, options, members[done]) }
 
     spec before = options
-    options[member] = suiting_litter(chart, litter, options, member)
+    options[member] = suited_options(chart, litter, options, member)
     proof narrowing_loses_nothing(chart.family, litter, before, options, member)
   }
 }
 
-// Returns those of the member's options that the rest of the litter allows.
-fn suiting_litter(
+// Returns those of the member's options that the rest of the litter allows. The litter may have
+// just some of its young, and the options may come from just some of the coats, as in an argument's
+// step.
+pub fn suited_options(
   chart: Chart,
   litter: Litter,
   options: [List<Pair>],
   member: HareId,
 ) -> List<Pair> {
-  proved require is_litter_of(chart.family, litter) and member < options.size
-  proved require options.size == chart.coats.size
+  proved require options.size == chart.coats.size and member < options.size
+  proved require litter.is_part_of(chart.family)
   claim every pair in result {
     options[member].has(pair) and is_suited(litter, options, member, pair)
   }
@@ -98,25 +100,6 @@ fn suiting_litter(
   claim every pair in options[member] {
     if is_suited(litter, options, member, pair) { result.has(pair) }
   }
-
-  claim every history: List<Pair> {
-    if fits(chart, history) and includes_history(options, history) { result.has(history[member]) }
-  }
-
-  options[member].filter(pair => has_parents_for(litter, options, member, pair))
-}
-
-// The same as a step in an argument, which may use just some of the coats and some of the young.
-pub fn suiting_young(
-  chart: Chart,
-  litter: Litter,
-  options: [List<Pair>],
-  member: HareId,
-) -> List<Pair> {
-  require options.size == chart.coats.size and member < options.size and litter.young.size > 0
-  require litter.young.all(
-    id => id < options.size and chart.family.hares[id].parents == some(litter.parents)
-  )
 
   claim every history: List<Pair> {
     if is_inherited(chart.gene, chart.family, history) and includes_history(options, history) {
