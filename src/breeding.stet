@@ -11,7 +11,7 @@ pub type Percent = Int where 0 <= it <= 100, "has to be from 0 to 100"
 // With these, a chart keeps to about the width of a page.
 const litters_per_generation = 2
 const smallest_litter = 2
-const largest_litter = 4
+pub const largest_litter = 4
 
 pub fn random_family(generations: Generations, edit rng: Rng) -> Family {
   claim every hare in result.hares { hare.generation < generations }

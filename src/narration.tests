@@ -1,6 +1,7 @@
 import ./masks
 import ./question { Ask, Question }
 import ./samples { chart_of }
+import ./siblings { Siblings }
 
 // The family is Aster, her mate Bramble and their son Conker.
 fn told(coats: Str, hare: HareId, ask: Ask, moves: [Move]) -> List<Text> {
@@ -55,7 +56,7 @@ test "from both parents" {
 
 test "from several young at once" {
   shown = chart_of("black > brown > cream", [(0, 3)], "?, ?, brown, black, cream")
-  all_three = reasoning.Siblings { eldest: 2, chosen: 0b111 }
+  all_three = Siblings { eldest: 2, chosen: 0b111 }
   moves: List<Move> = [:coat(2), :coat(3), :coat(4), :from_litter(2, all_three)]
   solution =
     reasoning.solution_by(shown, Question { hare: 2, ask: :pair }, moves) else panic("it's settled")

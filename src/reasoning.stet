@@ -1,9 +1,10 @@
 // The small deductions that a student can make, and the check that a list of them settles a
 // question. No deduction counts how many young have a coat.
 import ./chart { Chart, is_inherited, is_inherited_by, matches_coat }
-import ./family { Couple, Family, HareId, Litter, Sex }
+import ./family { Couple, Family, HareId, Sex }
 import ./gene { Gene, Pair, Version }
 import ./question { Answer, Question, is_answer }
+import ./siblings { Siblings }
 import ./solver { includes_history }
 
 pub type Move =
@@ -13,10 +14,6 @@ pub type Move =
   | from_young(young: HareId, parent: Sex)           // This parent has one of its copies.
   | from_young_and_mate(young: HareId, parent: Sex)  // It has the one that its mate didn't give.
   | from_litter(member: HareId, young: Siblings)     // The same two parents had all these young.
-
-// Some of a litter's young. Bit n of `chosen` stands for the hare that's n places after `eldest`. A
-// list here would make every move slower to copy.
-pub data Siblings { eldest: HareId, chosen: u8 }
 
 // After the move, `left` has the pairs that remain for the hare.
 pub data Step { move: Move, hare: HareId, left: List<Pair> }
@@ -139,20 +136,6 @@ pub fn Move.sources(self, hares: Family) -> List<HareId> {
     ]
     :from_litter(member, young) => young.litter(hares).members().filter(id => id != member)
   }
-}
-
-pub fn Siblings.ids(self) -> List<HareId> {
-  var ids = List<HareId>()
-  for at in 0..8 {
-    if ((@chosen >> at) & 1) == 1 { ids.push(@eldest + at) }
-  }
-
-  ids
-}
-
-// Returns their litter, without its other young.
-pub fn Siblings.litter(self, hares: Family) -> Litter {
-  Litter { parents: parents_of(hares, @eldest), young: @ids() }
 }
 
 // Returns the versions that a hare with one of these pairs could pass on.

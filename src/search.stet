@@ -1,10 +1,11 @@
 // Finds the questions that a chart settles, each with a short solution. This only proposes moves,
 // and it's `solution_by` that accepts them.
 import ./chart { Chart }
-import ./family { Family, HareId, Litter, Sex }
+import ./family { Family, HareId, Sex }
 import ./gene { Pair }
 import ./question { Ask, Question }
-import ./reasoning { Move, Siblings, Solution, is_sound, make_move, nothing_known, solution_by }
+import ./reasoning { Move, Solution, is_sound, make_move, nothing_known, solution_by }
+import ./siblings
 
 // How many times a clue may be handed from one relative to the next. Any more makes a solution too
 // long for a student to find.
@@ -105,18 +106,10 @@ fn moves_between_relatives(hares: Family) -> List<Move> {
 // Those that weigh the fewest young come first, so that they're the ones that pruning keeps.
 fn moves_within_litters(hares: Family) -> List<Move> {
   hares.litters()
-    .flat_map(litter => groups_of(litter))
+    .flat_map(litter => siblings.groups_of(litter))
     .filter(group => group.ids().size > 1)
     .sorted_by(group => group.ids().size)
     .flat_map(group => group.litter(hares).members().map(member => Move.from_litter(member, group)))
-}
-
-// Returns every way to choose some of the young. A bred litter has at most four.
-fn groups_of(litter: Litter) -> List<Siblings> {
-  List.filled_by(1 << litter.young.size, bits => Siblings {
-    eldest: litter.young[0],
-    chosen: u8(bits),
-  })
 }
 
 fn short_argument(chart: Chart, rounds: [Round], question: Question) -> List<Move>? {
