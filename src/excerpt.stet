@@ -3,19 +3,17 @@ import markup
 import ./chart { Chart }
 import ./family { Couple, Family, HareId, Litter }
 import ./layout
-import ./page { Font, moved }
+import ./page { Block, Font, moved }
 import ./pedigree { Point }
 import ./portrait
 import ./reasoning { Solution }
-
-pub data Picture { html: Html, width: Int, height: Int }
 
 const name_font = Font { size: 12 }
 const radius = 18
 const row_height = 70
 
 // `columns` is the whole family's layout, and `position` is the question's, counting from 0.
-pub fn draw(shown: Chart, columns: [Int], solution: Solution, position: Size) -> Picture {
+pub fn draw(shown: Chart, columns: [Int], solution: Solution, position: Size) -> Block {
   hares = shown.family
   litters = litters_used(hares, solution)
   members = Set.of(litters.flat_map(litter => litter.members())).into_list().sorted()
@@ -37,8 +35,8 @@ pub fn draw(shown: Chart, columns: [Int], solution: Solution, position: Size) ->
     parts.push(moved(center.x, center.y, small_hare(shown, id, solution, position)))
   }
 
-  Picture {
-    html: "{pedigree.family_lines(litters, centers, radius + 12)}{parts}",
+  Block {
+    picture: "{pedigree.family_lines(litters, centers, radius + 12)}{parts}",
     width: (rightmost + layout.slot) * column_width,
     height: centers[members[members.size - 1]].y + radius + 18,
   }

@@ -6,7 +6,7 @@ test "an excerpt has only the relatives that the solution passes through" {
   asked = Question { hare: 0, ask: :pair }
   solution = reasoning.solution_by(shown, asked, [:coat(0), :coat(4), :from_young(4, :doe)])
     else panic("it's settled")
-  svg = draw(shown, layout.columns(shown.family), solution, 0).html.text()
+  svg = draw(shown, layout.columns(shown.family), solution, 0).picture.text()
   names = shown.family.ids().map(id => shown.family.name(id))
   expect names.filter(name => svg.contains(">{name}<")).join(" ") == "Aster Bramble Elder"
 

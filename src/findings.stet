@@ -1,4 +1,4 @@
-// The key's second page: everything that the coats imply about every hare.
+// The solved page: everything that the coats imply about every hare.
 import ./chart { Chart }
 import ./family { HareId, Litter }
 import ./gene { Pair }
@@ -13,26 +13,26 @@ import ./wording { listed, pairs_text }
 pub fn svg(shown: Chart, questions: [Question], seed: Int) -> Text {
   options = solver.possible_pairs(shown)
   widest = max(pedigree.least_width(shown), legend.least_width(shown.gene))
-  var sheet = Page("Puzzle {seed}: all that the coats imply", widest)
-  legend.add_to(edit sheet, shown.gene)
-  sheet.add_paragraph(
+  var solved = Page("Puzzle {seed}: all that the coats imply", widest)
+  solved.add(legend.draw(shown.gene, solved.room()))
+  solved.add_paragraph(
     "Below each hare are its two copies. A question mark is a copy that the coats don't settle."
   )
   notes = options.map(pairs => short_form(shown, pairs))
-  pedigree.add_to(edit sheet, shown, questions.map(asked => asked.hare), notes)
+  solved.add(pedigree.draw(shown, solved.room(), questions.map(asked => asked.hare), notes))
 
-  sheet.add_heading("Hidden coats")
-  for line in hidden_coats(shown, options) { sheet.add_paragraph(line) }
-  sheet.add_heading("Pairs that stay open")
-  for line in open_pairs(shown, options) { sheet.add_paragraph(line) }
-  sheet.add_heading("Likely is not proved")
-  sheet.add_paragraph(ratio_warning)
+  solved.add_heading("Hidden coats")
+  for line in hidden_coats(shown, options) { solved.add_paragraph(line) }
+  solved.add_heading("Pairs that stay open")
+  for line in open_pairs(shown, options) { solved.add_paragraph(line) }
+  solved.add_heading("Likely is not proved")
+  solved.add_paragraph(ratio_warning)
   if shown.family.litters().filter_map(litter => temptation(shown, options, litter)).first()
       is some(example) {
-    sheet.add_paragraph(example)
+    solved.add_paragraph(example)
   }
 
-  sheet.svg()
+  solved.svg()
 }
 
 const ratio_warning = "No answer rests on how many young have a coat. Each one draws its copies afresh, so a parent can have a version that it never passes on."

@@ -1,7 +1,7 @@
 // The teacher's pages: each answer, the relatives that settle it, and the reasoning.
 import markup
 import ./chart { Chart }
-import ./excerpt { Picture }
+import ./excerpt
 import ./layout
 import ./narration
 import ./page { Block, Font, Page, accent, body_font, bold_font, moved, small_font }
@@ -26,7 +26,7 @@ type Section = List<Block>
 pub fn pages(made: Puzzle, seed: Int, last_line: Str) -> List<Text> {
   shown = made.chart
   columns = layout.columns(shown.family)
-  var pictures = List<Picture>()
+  var pictures = List<Block>()
   for at, solution in made.solutions { pictures.push(excerpt.draw(shown, columns, solution, at)) }
   picture_width = pictures.map(picture => picture.width).max() else panic("a puzzle has a question")
 
@@ -57,7 +57,7 @@ pub fn pages(made: Puzzle, seed: Int, last_line: Str) -> List<Text> {
     numbering = if count == 1 { "" } else { ", page {at + 1} of {count}" }
     var key = Page("Key to puzzle {seed}{numbering}", widest)
     for section in sections[cuts[at]..cuts[at + 1]] {
-      for block in section { key.add(block.picture, block.height) }
+      for block in section { key.add(block) }
     }
 
     key.svg()
@@ -95,18 +95,18 @@ fn answer_block(
   key: Page,
   paragraphs: [(Font, Text)],
   position: Size,
-  picture: Picture,
+  picture: Block,
   picture_width: Int,
 ) -> Block {
   var parts: List<Html> = [moved(12, 20, pedigree.badge(position))], bottom = 10
   for (font, words) in paragraphs {
-    (text, height) = font.paragraph(words, key.room() - indent - gutter - picture_width)
-    parts.push(moved(indent, bottom, text))
-    bottom += height + 2
+    text = font.paragraph(words, key.room() - indent - gutter - picture_width)
+    parts.push(moved(indent, bottom, text.picture))
+    bottom += text.height + 2
   }
 
-  parts.push(moved(key.room() - (picture_width + picture.width) / 2, 8, picture.html))
-  Block { picture: "{parts}", height: max(bottom, picture.height + 8) + 12 }
+  parts.push(moved(key.room() - (picture_width + picture.width) / 2, 8, picture.picture))
+  Block { picture: "{parts}", width: key.room(), height: max(bottom, picture.height + 8) + 12 }
 }
 
 fn answer_paragraphs(shown: Chart, solution: Solution) -> List<(Font, Text)> {

@@ -1,4 +1,4 @@
-fn block(height: Size) -> Block { Block { picture: "", height } }
+fn block(height: Size) -> Block { Block { picture: "", width: 0, height } }
 
 // The opening words are 2 tall, the closing words 1, and a page has room for 10.
 fn heights_by_section(answers: [Size]) -> List<List<Size>> {

@@ -2,7 +2,7 @@
 import markup
 import ./gene { Coat, Gene }
 import ./naming
-import ./page { Page, body_font, bold_font, moved }
+import ./page { Block, body_font, bold_font, moved }
 import ./portrait
 import ./wording
 
@@ -16,10 +16,10 @@ pub fn least_width(coat_gene: Gene) -> Int {
   cards(coat_gene).map(card => card.width()).max() else panic("a gene has versions")
 }
 
-pub fn add_to(edit sheet: Page, coat_gene: Gene) {
+pub fn draw(coat_gene: Gene, width: Int) -> Block {
   var parts = List<Html>(), x = 0, y = 0
   for card in cards(coat_gene) {
-    if x > 0 and x + card.width() > sheet.room() {
+    if x > 0 and x + card.width() > width {
       x = 0
       y += row_height
     }
@@ -33,7 +33,7 @@ pub fn add_to(edit sheet: Page, coat_gene: Gene) {
     x += card.width() + gap
   }
 
-  sheet.add("{parts}", y + row_height)
+  Block { picture: "{parts}", width, height: y + row_height }
 }
 
 fn cards(coat_gene: Gene) -> List<Card> {

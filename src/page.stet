@@ -25,8 +25,8 @@ pub const body_font = Font { size: 16 }
 pub const bold_font = Font { size: 16, is_bold: true }
 pub const small_font = Font { size: 13, color: faint }
 
-// A picture whose own origin is its top left corner, and the height that it takes on a page.
-pub data Block { picture: Html, height: Size }
+// A picture whose own origin is its top left corner, and the room that it takes on a page.
+pub data Block { picture: Html, width: Int, height: Size }
 
 // `top` is where the next thing goes.
 pub data Page { title: Text, width: Int, top: Int, parts: List<Html> }
@@ -42,25 +42,26 @@ pub fn Page.room(self) -> Int { @width - 2 * margin }
 // Returns how much more can be added before the page is too tall for the paper.
 pub fn Page.height_left(self) -> Int { tallest - margin - @top }
 
-// Adds a picture whose own origin is its top left corner.
-pub fn Page.add(edit self, picture: Html, height: Int) {
-  @parts.push(moved(margin, @top, picture))
-  @top += height
+pub fn Page.add(edit self, block: Block) {
+  @parts.push(moved(margin, @top, block.picture))
+  @top += block.height
 }
 
 pub fn Page.add_paragraph(edit self, words: Str, font: Font = body_font) {
-  block = @paragraph(words, font)
-  @add(block.picture, block.height)
+  @add(@paragraph(words, font))
 }
 
+// It's as wide as the page allows, with some space below it.
 pub fn Page.paragraph(self, words: Str, font: Font = body_font) -> Block {
-  (picture, height) = font.paragraph(words, @room())
-  Block { picture, height: height + 6 }
+  var block = font.paragraph(words, @room())
+  block.height += 6
+  block
 }
 
 pub fn Page.add_heading(edit self, words: Str) {
   title = Font { size: 20, is_bold: true }.text(0, 30, words)
-  @add("{title}<path d='M0 38H{@room()}' stroke='#cfc8b8'/>", 48)
+  picture: Html = "{title}<path d='M0 38H{@room()}' stroke='#cfc8b8'/>"
+  @add(Block { picture, width: @room(), height: 48 })
 }
 
 pub fn Page.svg(self) -> Text {
@@ -96,15 +97,15 @@ pub fn Font.text(self, x: Int, baseline: Int, words: Str, anchor: Anchor = :star
 
 pub fn Font.line_height(self) -> Int { @size * 4 / 3 }
 
-// Returns the wrapped text, and its height.
-pub fn Font.paragraph(self, words: Str, width: Int) -> (Html, Int) {
+// Wraps the words to the width.
+pub fn Font.paragraph(self, words: Str, width: Int) -> Block {
   wrapped = wrapping.at_spaces(words, F64(width), part => F64(@width_of(part)))
   var rows = List<Html>()
   for at, row in direction.isolated_in_each(wrapped) {
     rows.push(@text(0, @size + at * @line_height(), row))
   }
 
-  ("{rows}", rows.size * @line_height())
+  Block { picture: "{rows}", width, height: rows.size * @line_height() }
 }
 
 // Returns the least width that the text can be wrapped to, which is that of its widest word.

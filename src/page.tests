@@ -1,7 +1,7 @@
 fn printed_size(height: Int) -> Text {
-  var sheet = Page("Test", 0)
-  sheet.top = height - margin
-  sheet.svg().lines()[1].trim()
+  var sized = Page("Test", 0)
+  sized.top = height - margin
+  sized.svg().lines()[1].trim()
 }
 
 expect printed_size(1000) == `width="190.0mm" height="190.0mm"`

@@ -4,7 +4,7 @@ import ./chart { Chart }
 import ./family { HareId, Litter }
 import ./layout
 import ./naming { hidden_coat_text }
-import ./page { Font, Page, accent, faint, moved, small_font }
+import ./page { Block, Font, accent, faint, moved, small_font }
 import ./portrait { radius }
 
 const name_font = Font { size: 14, is_bold: true }
@@ -23,11 +23,11 @@ pub fn least_width(shown: Chart) -> Int {
 
 // `asked` lists the hares to mark with a question's number. `notes` is empty, or has a short note
 // to go below each hare.
-pub fn add_to(edit sheet: Page, shown: Chart, asked: [HareId], notes: [Text] = []) {
+pub fn draw(shown: Chart, width: Int, asked: [HareId], notes: [Text] = []) -> Block {
   columns = layout.columns(shown.family)
-  roomy = min(furthest_neighbors / layout.slot, sheet.room() / column_count(columns))
+  roomy = min(furthest_neighbors / layout.slot, width / column_count(columns))
   column_width = max(least_column_width(shown), roomy)
-  left = (sheet.room() - column_width * (column_count(columns) - layout.slot)) / 2
+  left = (width - column_width * (column_count(columns) - layout.slot)) / 2
   caption_rows =
     shown.family.ids().map(id => caption(shown, id).size).max() else panic("a family has a founder")
   below_caption = radius + 22 + caption_rows * small_font.line_height()
@@ -50,7 +50,7 @@ pub fn add_to(edit sheet: Page, shown: Chart, asked: [HareId], notes: [Text] = [
     }
   }
 
-  sheet.add("{parts}", centers[centers.size - 1].y + below_center)
+  Block { picture: "{parts}", width, height: centers[centers.size - 1].y + below_center }
 }
 
 // Joins each couple, and hangs their young from a bar that's `stem` above the young's centers.

@@ -1,9 +1,10 @@
+import ./page { Page }
 import ./samples { chart_of }
 
 fn drawn(shown: Chart, asked: [HareId]) -> Text {
-  var sheet = Page("Test", least_width(shown))
-  add_to(edit sheet, shown, asked)
-  sheet.svg()
+  var drawing = Page("Test", least_width(shown))
+  drawing.add(draw(shown, drawing.room(), asked))
+  drawing.svg()
 }
 
 test "each hare has its name and its coat, or a bush" {

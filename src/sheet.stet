@@ -2,7 +2,7 @@
 import markup
 import ./chart { Chart }
 import ./legend
-import ./page { Page, body_font, bold_font, faint, moved, small_font }
+import ./page { Block, Page, body_font, bold_font, faint, moved, small_font }
 import ./pedigree
 import ./question { Question }
 import ./wording
@@ -26,16 +26,17 @@ pub fn svg(shown: Chart, questions: [Question], seed: Int) -> Text {
   var sheet = Page(title, max(widest, questions_least_width(shown, questions)))
   sheet.parts.push(moved(sheet.width - page.margin - 400, page.margin + 26, blank("Name", 400)))
   sheet.add_paragraph("{instructions} {wording.gene_text(shown.gene)}")
-  legend.add_to(edit sheet, shown.gene)
+  sheet.add(legend.draw(shown.gene, sheet.room()))
 
   sheet.add_heading("The family")
   sheet.add_paragraph(symbols)
-  pedigree.add_to(edit sheet, shown, questions.map(asked => asked.hare))
+  sheet.add(pedigree.draw(shown, sheet.room(), questions.map(asked => asked.hare)))
 
   sheet.add_heading("Questions")
   sheet.add_paragraph(advice)
   add_questions(edit sheet, shown, questions)
-  sheet.add(small_font.text(sheet.room(), 16, "Puzzle {seed}", :end), 16)
+  number = small_font.text(sheet.room(), 16, "Puzzle {seed}", :end)
+  sheet.add(Block { picture: number, width: sheet.room(), height: 16 })
   sheet.svg()
 }
 
@@ -51,19 +52,19 @@ fn add_questions(edit sheet: Page, shown: Chart, questions: [Question]) {
   for first in 0..questions.size by 2 {
     var parts = List<Html>(), row_height = 0
     for column, asked in questions[first..].first_items(2) {
-      (words, height) = bold_font.paragraph(wording.question_text(shown, asked), text_width)
+      words = bold_font.paragraph(wording.question_text(shown, asked), text_width)
       x = column * column_width
       parts += [
         moved(x + 12, 22, pedigree.badge(first + column)),
-        moved(x + indent, 12, words),
-        moved(x + indent, height + 38, blank("Answer", text_width)),
-        moved(x + indent, height + 68, blank("Whose coats prove it?", text_width)),
+        moved(x + indent, 12, words.picture),
+        moved(x + indent, words.height + 38, blank("Answer", text_width)),
+        moved(x + indent, words.height + 68, blank("Whose coats prove it?", text_width)),
       ]
 
-      row_height = max(row_height, height + 76)
+      row_height = max(row_height, words.height + 76)
     }
 
-    sheet.add("{parts}", row_height)
+    sheet.add(Block { picture: "{parts}", width: sheet.room(), height: row_height })
   }
 }
 
