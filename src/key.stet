@@ -19,49 +19,78 @@ const least_text_width = 480
 const advice =
   "Each picture shows just the coats that its proof uses. A student may find another proof."
 
+// All that the key says and shows, before it's laid out.
+data Contents { rules: Text, entries: List<Entry>, last_line: Str }
+
+// One question's words, and the small chart that goes beside them.
+data Entry { paragraphs: List<(Font, Text)>, excerpt: Block }
+
 // Blocks that stay together on one page.
 type Section = List<Block>
 
 // Returns each page's SVG.
 pub fn pages(made: Puzzle, seed: Int, last_line: Str) -> List<Text> {
-  shown = made.chart
-  columns = layout.columns(shown.family)
-  var pictures = List<Block>()
-  for at, solution in made.solutions { pictures.push(excerpt.draw(shown, columns, solution, at)) }
-  picture_width = pictures.map(picture => picture.width).max() else panic("a puzzle has a question")
-
-  texts = made.solutions.map(solution => answer_paragraphs(shown, solution))
-  var text_width = least_text_width
-  for paragraphs in texts {
-    for (font, words) in paragraphs { text_width = max(text_width, font.least_width(words)) }
+  contents = Contents {
+    rules: wording.gene_text(made.chart.gene),
+    entries: entries_of(made),
+    last_line,
   }
 
-  rules = wording.gene_text(shown.gene)
-  widest = max(
-    indent + text_width + gutter + picture_width,
-    max(body_font.least_width(rules), small_font.least_width(last_line)),
-  )
-
-  blank = Page("", widest)
-  opening: Section = [blank.paragraph(rules), blank.paragraph(advice)]
-  closing: Section = [blank.paragraph(last_line, small_font)]
-  answers = List.filled_by(
-    texts.size,
-    at => answer_block(blank, texts[at], at, pictures[at], picture_width),
-  )
-
-  sections = sections_of(opening, answers, closing, blank.height_left())
+  // Each page has as much room as this one, whatever its title.
+  blank = Page("", contents.least_width())
+  sections = contents.laid_out(blank)
   cuts = paging.split(sections.map(section => height_of(section)), blank.height_left())
   count = cuts.size - 1
-  List.filled_by(count, at => {
-    numbering = if count == 1 { "" } else { ", page {at + 1} of {count}" }
-    var key = Page("Key to puzzle {seed}{numbering}", widest)
-    for section in sections[cuts[at]..cuts[at + 1]] {
-      for block in section { key.add(block) }
-    }
+  List.filled_by(
+    count,
+    at => page_svg(title(seed, at + 1, count), blank.room(), sections[cuts[at]..cuts[at + 1]]),
+  )
+}
 
-    key.svg()
+fn entries_of(made: Puzzle) -> List<Entry> {
+  columns = layout.columns(made.chart.family)
+  List.filled_by(made.solutions.size, at => Entry {
+    paragraphs: answer_paragraphs(made.chart, made.solutions[at]),
+    excerpt: excerpt.draw(made.chart, columns, made.solutions[at], at),
   })
+}
+
+fn Contents.least_width(self) -> Int {
+  var text_width = least_text_width
+  for entry in @entries {
+    for (font, words) in entry.paragraphs { text_width = max(text_width, font.least_width(words)) }
+  }
+
+  max(
+    indent + text_width + gutter + @excerpts_width(),
+    max(body_font.least_width(@rules), small_font.least_width(@last_line)),
+  )
+}
+
+// The excerpts share a column at the right.
+fn Contents.excerpts_width(self) -> Int {
+  @entries.map(entry => entry.excerpt.width).max() else panic("a puzzle has a question")
+}
+
+fn Contents.laid_out(self, blank: Page) -> List<Section> {
+  opening: Section = [blank.paragraph(@rules), blank.paragraph(advice)]
+  closing: Section = [blank.paragraph(@last_line, small_font)]
+  excerpts_width = @excerpts_width()
+  answers =
+    List.filled_by(@entries.size, at => @entries[at].block(at, blank.room(), excerpts_width))
+  sections_of(opening, answers, closing, blank.height_left())
+}
+
+fn Entry.block(self, position: Size, width: Int, excerpts_width: Int) -> Block {
+  var parts: List<Html> = [moved(12, 20, pedigree.badge(position))], bottom = 10
+  for (font, words) in @paragraphs {
+    text = font.paragraph(words, width - indent - gutter - excerpts_width)
+    parts.push(moved(indent, bottom, text.picture))
+    bottom += text.height + 2
+  }
+
+  parts.push(moved(width - (excerpts_width + @excerpt.width) / 2, 8, @excerpt.picture))
+  Block { picture: "{parts}", width, height: max(bottom, @excerpt.height + 8) + 12 }
 }
 
 // The opening words stay with the first answer, and the closing words with the last, unless they're
@@ -91,22 +120,19 @@ fn would_overflow(section: Section, words: Section, room: Int) -> Bool {
 
 fn height_of(section: Section) -> Size { section.sum(block => block.height) }
 
-fn answer_block(
-  key: Page,
-  paragraphs: [(Font, Text)],
-  position: Size,
-  picture: Block,
-  picture_width: Int,
-) -> Block {
-  var parts: List<Html> = [moved(12, 20, pedigree.badge(position))], bottom = 10
-  for (font, words) in paragraphs {
-    text = font.paragraph(words, key.room() - indent - gutter - picture_width)
-    parts.push(moved(indent, bottom, text.picture))
-    bottom += text.height + 2
+// `number` counts from 1.
+fn title(seed: Int, number: Int, count: Int) -> Text {
+  numbering = if count == 1 { "" } else { ", page {number} of {count}" }
+  "Key to puzzle {seed}{numbering}"
+}
+
+fn page_svg(heading: Str, room: Int, sections: [Section]) -> Text {
+  var key = Page(heading, room)
+  for section in sections {
+    for block in section { key.add(block) }
   }
 
-  parts.push(moved(key.room() - (picture_width + picture.width) / 2, 8, picture.picture))
-  Block { picture: "{parts}", width: key.room(), height: max(bottom, picture.height + 8) + 12 }
+  key.svg()
 }
 
 fn answer_paragraphs(shown: Chart, solution: Solution) -> List<(Font, Text)> {
