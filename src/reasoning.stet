@@ -1,7 +1,7 @@
 // The small deductions that a student can make, and the check that a list of them settles a
 // question. No deduction counts how many young have a coat.
 import ./chart { Chart, is_inherited, is_inherited_by, matches_coat }
-import ./family { Couple, Family, HareId, Sex }
+import ./family { Couple, Family, HareId, Litter, Sex }
 import ./gene { Gene, Pair, Version }
 import ./question { Answer, Question, is_answer }
 import ./siblings { Siblings }
@@ -55,7 +55,6 @@ pub fn nothing_known(chart: Chart) -> List<List<Pair>> {
 
 // `known` has the pairs that remain for each hare so far.
 pub fn make_move(chart: Chart, known: [List<Pair>], move: Move) -> Step {
-  require known.size == chart.coats.size
   claim result.hare < known.size
   claim if move is :coat(id) { id < chart.coats.size and chart.coats[id] is not none }
   claim every history: List<Pair> {
@@ -67,7 +66,6 @@ pub fn make_move(chart: Chart, known: [List<Pair>], move: Move) -> Step {
   }
 
   hare = move.subject(chart.family)
-  if hare >= known.size { panic("a move names a hare of the family") }
   left = match move {
     :coat(_) => {
       coat = chart.coats[hare] else panic("only a coat that's shown is used as a clue")
@@ -92,14 +90,17 @@ pub fn make_move(chart: Chart, known: [List<Pair>], move: Move) -> Step {
       from_mate = passable(chart.gene, known[mate])
       having_one_of(known[hare], other_copies(chart.gene, known[young], from_mate))
     }
-    :from_litter(_, young) => {
-      litter = young.litter(chart.family)
-      if not litter.is_part_of(chart.family) { panic("only the young of one litter are weighed") }
-      solver.suited_options(chart, litter, known, hare)
-    }
+    :from_litter(_, young) => weighed_together(chart, young.litter(chart.family), known, hare)
   }
 
   Step { move, hare, left }
+}
+
+// A move may name any hares, so this tests what the solver takes as proved.
+fn weighed_together(chart: Chart, litter: Litter, known: [List<Pair>], hare: HareId) -> List<Pair> {
+  require known.size == chart.coats.size and hare < known.size and litter.is_part_of(chart.family)
+
+  solver.suited_options(chart, litter, known, hare)
 }
 
 // Returns the hare that the move says something about.

@@ -84,8 +84,8 @@ fn narrow(chart: Chart, litter: Litter, edit options: [List<Pair>]) {
 
 // Returns those of the member's options that the rest of the litter allows. The litter may have
 // just some of its young, and the options may come from just some of the coats, as in an argument's
-// step.
-pub fn suited_options(
+// step. It's inline because the solver spends most of its time here.
+pub inline fn suited_options(
   chart: Chart,
   litter: Litter,
   options: [List<Pair>],
