@@ -22,6 +22,8 @@ pub fn random_family(generations: Generations, edit rng: Rng) -> Family {
 
     adults = hares.ids().filter(id => hares.hares[id].generation == generation)
     parents = rng.sample(adults, litters_per_generation).sorted()
+
+    // No hare is drawn twice, so none gets a second litter.
     prove every one in 0..parents.size {
       every other in 0..one { parents[one] != parents[other] }
     }

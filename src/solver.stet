@@ -121,12 +121,7 @@ pub inline fn suited_options(
     }
   }
 
-  left = options[member].filter(pair => has_parents_for(litter, options, member, pair))
-  prove every pair in options[member] {
-    if is_suited(litter, options, member, pair) { left.has(pair) }
-  }
-
-  left
+  options[member].filter(pair => has_parents_for(litter, options, member, pair))
 }
 
 // Looks for pairs for the mother and the father that could give the whole litter, if `member` has
