@@ -7,9 +7,13 @@ import unicode
 const opening_mark = "\u{2067}"  // RIGHT-TO-LEFT ISOLATE
 const closing_mark = "\u{2069}"  // POP DIRECTIONAL ISOLATE
 
+pub fn is_right_to_left(name: Str) -> Bool { name.chars.any(is_right_to_left_letter) }
+
+pub fn with_marks(name: Str) -> Text { "{opening_mark}{name}{closing_mark}" }
+
 // Returns the name as a page has it. One with no right-to-left letter is unchanged.
 pub fn isolated(name: Str) -> Text {
-  if name.chars.any(is_right_to_left) { "{opening_mark}{name}{closing_mark}" } else { name }
+  if is_right_to_left(name) { with_marks(name) } else { name }
 }
 
 // Words that are copied from a page bring the marks with them.
@@ -30,7 +34,7 @@ pub fn isolated_in_each(rows: [Text]) -> List<Text> {
 }
 
 // Unicode keeps these ranges for right-to-left scripts. Hebrew and Arabic are in the first three.
-fn is_right_to_left(c: Char) -> Bool {
+fn is_right_to_left_letter(c: Char) -> Bool {
   Int(c) is 0x590..=0x8ff | 0xfb1d..=0xfdff | 0xfe70..=0xfeff | 0x10800..=0x10fff
       | 0x1e800..=0x1efff
     and unicode.is_letter(c)

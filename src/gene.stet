@@ -5,7 +5,7 @@ pub type Version = Size
 
 // How a version is written and drawn. The color is in the form #rrggbb. The name is bare, and
 // naming.stet writes it for a page.
-pub data Label { name: Text, letter: Char, color: Text }
+pub data Label { name: Text, letter: Char, color: Text, is_right_to_left: Bool = false }
 
 // A hare's two copies of the gene. It doesn't record which parent each came from.
 pub data Pair { first: Version, second: Version } where first <= second

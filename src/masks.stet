@@ -186,7 +186,12 @@ fn label_for(entry: Entry, is_masked: Bool, edit taken: Set<Char>) -> Label {
   color = entry.color else colors.named(entry.name) else fail Mistake.unknown_color(entry.name)
   letter = entry.letter else free_letter(entry.name, is_masked, taken)
   taken.add(letter)
-  Label { name: entry.name, letter, color }
+  Label {
+    name: entry.name,
+    letter,
+    color,
+    is_right_to_left: direction.is_right_to_left(entry.name),
+  }
 }
 
 // As in a textbook, a version that nothing masks gets a capital, and the others get small letters.

@@ -4,29 +4,53 @@
 // the name is written, so a page takes every name from this module.
 import unicode
 import ./direction
-import ./gene { Coat, Gene, Version }
+import ./gene { Coat, Gene, Label, Version }
 
 // What the chart calls a coat that it doesn't show.
 pub const hidden_coat_text = "hidden"
 
 pub fn version_text(coat_gene: Gene, version: Version) -> Text {
-  direction.isolated(coat_gene.labels[version].name)
+  label = coat_gene.labels[version]
+  on_a_page(label, label.name)
+}
+
+// This is for the start of a sentence.
+pub fn capitalized_version_text(coat_gene: Gene, version: Version) -> Text {
+  label = coat_gene.labels[version]
+  first = unicode.first_graphemes(label.name, 1)
+  on_a_page(label, unicode.upper(first) + label.name[first.size..])
+}
+
+fn on_a_page(label: Label, take name: Text) -> Text {
+  if label.is_right_to_left { direction.with_marks(name) } else { name }
 }
 
 // As in "black", or "black and white" for patches.
-pub fn coat_text(coat_gene: Gene, coat: Coat) -> Text { with_marks(names_in(coat_gene, coat)) }
+pub fn coat_text(coat_gene: Gene, coat: Coat) -> Text {
+  match coat {
+    :plain(version) => version_text(coat_gene, version)
+    :patched(pair) =>
+      patches(version_text(coat_gene, pair.first), version_text(coat_gene, pair.second))
+  }
+}
 
-// As in "Black and white", to start a sentence.
 pub fn capitalized_coat_text(coat_gene: Gene, coat: Coat) -> Text {
-  names = names_in(coat_gene, coat)
-  first = capitalized(names[0])
-  with_marks([first[..]] + names[1..])
+  match coat {
+    :plain(version) => capitalized_version_text(coat_gene, version)
+    :patched(pair) =>
+      patches(capitalized_version_text(coat_gene, pair.first), version_text(coat_gene, pair.second))
+  }
 }
 
-// This is for the terminal, which never gets the marks.
+// This is for the terminal and for matching, which never get the marks.
 pub fn unmarked_coat_text(coat_gene: Gene, coat: Coat) -> Text {
-  names_in(coat_gene, coat).join(" and ")
+  match coat {
+    :plain(version) => coat_gene.labels[version].name
+    :patched(pair) => patches(coat_gene.labels[pair.first].name, coat_gene.labels[pair.second].name)
+  }
 }
+
+fn patches(one: Str, other: Str) -> Text { "{one} and {other}" }
 
 // Writes a coat's or a version's name as in "black-and-white", which stays in one piece in a list.
 pub fn hyphenated(name: Str) -> Text { name.replace(" and ", "-and-") }
@@ -35,7 +59,7 @@ pub fn hyphenated(name: Str) -> Text { name.replace(" and ", "-and-") }
 pub fn names_for(coat_gene: Gene, coat: Coat) -> Set<Text> {
   var names = Set.of([unmarked_coat_text(coat_gene, coat)])
   if coat is :patched(pair) {
-    names.add("{coat_gene.labels[pair.second].name} and {coat_gene.labels[pair.first].name}")
+    names.add(patches(coat_gene.labels[pair.second].name, coat_gene.labels[pair.first].name))
   }
 
   names
@@ -68,18 +92,3 @@ pub fn is_name_char(c: Char) -> Bool {
 
 // This is any sign that combines with the letter before it, in any alphabet.
 fn is_accent(c: Char) -> Bool { unicode.category(c).label.starts_with("M") }
-
-// Returns the bare names of the versions that show in the coat.
-fn names_in(coat_gene: Gene, coat: Coat) -> List<Str> {
-  match coat {
-    :plain(version) => [coat_gene.labels[version].name]
-    :patched(pair) => [coat_gene.labels[pair.first].name, coat_gene.labels[pair.second].name]
-  }
-}
-
-fn with_marks(names: [Str]) -> Text { names.map(direction.isolated).join(" and ") }
-
-fn capitalized(name: Str) -> Text {
-  first = unicode.first_graphemes(name, 1)
-  unicode.upper(first) + name[first.size..]
-}

@@ -26,7 +26,7 @@ pub fn gene_text(coat_gene: Gene) -> Text {
     masked = versions[masker + 1..].filter(other => coat_gene.masking.has(Pair(masker, other)))
     if masked.is_empty() { continue }
     names = listed(masked.map(other => hyphenated(naming.version_text(coat_gene, other))), "and")
-    subject = hyphenated(naming.capitalized_coat_text(coat_gene, :plain(masker)))
+    subject = hyphenated(naming.capitalized_version_text(coat_gene, masker))
     sentences.push("{subject} masks {names}.")
   }
 
